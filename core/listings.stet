@@ -1,0 +1,155 @@
+// One listing: the council's version of it, the agency's edits, and what happens when they meet.
+
+import ./records { Change, Offer, Price, Record }
+
+pub type Status = for_sale | withdrawn | sold(Price)
+
+// `price` is the asking price.
+pub data Listing { address: Text, price: Price, status: Status }
+
+pub type Field = address | price | status
+
+// A value for one of a listing's fields.
+pub type Value = address(Text) | price(Price) | status(Status)
+
+// The agency set a field to `value` at the time `at`.
+pub data Edit { value: Value, at: Moment }
+
+pub type Outcome =
+  | edit_kept      // The edit is newer, so the listing still shows it and not the council's value.
+  | edit_replaced  // The edit is older, so the listing now shows the council's value.
+  | both_apply     // The edit is newer, and the record changed another field.
+
+pub data Conflict { record: Record, local: Edit, outcome: Outcome }
+
+// The council's version has every change that was applied, even one that an edit hides, so that
+// the agency can still go back to it.
+pub type Entry { pub readonly council: Listing, pub readonly edits: List<Edit> }
+  claim every a in @edits {
+    every b in @edits {
+      if a.value.field() == b.value.field() { a == b }
+    }
+  }
+
+pub table Value.field(self) -> Field {
+  :address(_) => :address
+  :price(_)   => :price
+  :status(_)  => :status
+}
+
+pub fn Listing.get(self, field: Field) -> Value {
+  match field {
+    :address => :address(@address)
+    :price => :price(@price)
+    :status => :status(@status)
+  }
+}
+
+pub fn Listing.has(self, value: Value) -> Bool { @get(value.field()) == value }
+
+fn Listing.set(edit self, value: Value) {
+  match value {
+    :address(address) => @address = address
+    :price(price) => @price = price
+    :status(status) => @status = status
+  }
+}
+
+// Returns the value that a change gives a field, or none if it leaves that field alone.
+pub table new_value(change: Change, field: Field) -> Value? {
+  :listed(offer)   | :address => :address(offer.address)
+  :listed(offer)   | :price   => :price(offer.price)
+  :listed(_)       | :status  => :status(:for_sale)
+  :repriced(price) | :price   => :price(price)
+  :withdrawn       | :status  => :status(:withdrawn)
+  :sold(price)     | :status  => :status(:sold(price))
+  _                | _        => none
+}
+
+pub fn Entry.new(offer: Offer) -> Entry {
+  Entry {
+    council: Listing { address: offer.address, price: offer.price, status: :for_sale },
+    edits: [],
+  }
+}
+
+// Returns the listing as the agency sees it, which is the council's version with the edits on top.
+pub fn Entry.listing(self) -> Listing {
+  claim every local in @edits { result.has(local.value) }
+  claim every field: Field {
+    @edits.any(local => local.value.field() == field) or result.get(field) == @council.get(field)
+  }
+
+  var listing = copy @council
+  for local in @edits { listing.set(local.value) }
+  listing
+}
+
+// The new edit takes the place of any earlier one of the same field.
+pub fn Entry.add_edit(edit self, local: Edit) {
+  @drop_edit(local.value.field())
+  @edits.push(local)
+}
+
+pub fn Entry.drop_edit(edit self, field: Field) {
+  @edits.retain(local => local.value.field() != field)
+}
+
+// Applies a record to the council's version, and returns its conflicts with the edits.
+pub fn Entry.apply(edit self, record: Record) -> List<Conflict> {
+  claim every field: Field {
+    @council.get(field) == (new_value(record.change, field) else (old @council).get(field))
+  }
+
+  // An edit that isn't older than the record stays, and is reported unless they say the same thing.
+  claim every local in old @edits {
+    if local.at >= record.at {
+      @edits.has(local)
+        and (new_value(record.change, local.value.field()) == local.value
+          or result.any(conflict => conflict.record == record and conflict.local == local))
+    }
+  }
+
+  // Whatever the times are, no edit is lost without a report, unless the council had taken it up.
+  claim every local in old @edits {
+    @edits.has(local)
+      or (old @council).has(local.value)
+      or result.has(Conflict { record, local, outcome: :edit_replaced })
+  }
+
+  var conflicts = List<Conflict>()
+  for local in @edits {
+    if outcome_of(local, record, @council) is some(outcome) {
+      conflicts.push(Conflict { record, local, outcome })
+    }
+  }
+
+  // An edit that the council agrees with has to stay too. The next record may be dated earlier than
+  // the edit, and mustn't overwrite it.
+  @edits.retain(local => is_newer(local, record) or not disagrees(local, record))
+
+  for field in Field.all {
+    if new_value(record.change, field) is some(value) { @council.set(value) }
+  }
+
+  conflicts
+}
+
+// A tie goes to the edit.
+fn is_newer(local: Edit, record: Record) -> Bool { local.at >= record.at }
+
+fn disagrees(local: Edit, record: Record) -> Bool {
+  new_value(record.change, local.value.field()) is some(value) and value != local.value
+}
+
+// Returns none if there's no conflict. `council` is the council's version before the record.
+fn outcome_of(local: Edit, record: Record, council: Listing) -> Outcome? {
+  incoming = new_value(record.change, local.value.field())
+  if incoming == local.value { return none }
+  if is_newer(local, record) {
+    return if incoming is none { :both_apply } else { :edit_kept }
+  }
+
+  // If the council had taken the edit up, it's now only changing its own value.
+  if incoming is none or council.has(local.value) { none } else { :edit_replaced }
+}
