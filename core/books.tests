@@ -1,0 +1,81 @@
+import ./listings { Value }
+import ./records { Change, Offer, Sequence }
+
+fn minute(n: u8) -> Moment { Moment.epoch() + 1m * Int(n) }
+
+fn change_of(sequence: Sequence, listing_id: Str, change: Change) -> Record {
+  Record { sequence, listing_id, at: minute(5), change }
+}
+
+fn history() -> List<Record> {
+  [
+    change_of(1, "mill", :listed(Offer { address: "1 Mill Lane", price: 400 })),
+    change_of(2, "quay", :listed(Offer { address: "2 Quay Street", price: 700 })),
+    change_of(3, "mill", :repriced(380)),
+    change_of(4, "quay", :sold(690)),
+  ]
+}
+
+fn book_after(received: [Record]) -> Book {
+  var book = Book.new()
+  _ = book.apply(received)
+  book
+}
+
+test "each record reaches its own listing" {
+  book = book_after(history())
+  expect book.checkpoint == 4 and book.notices.is_empty()
+  expect book.listing_ids() == ["mill", "quay"]
+  expect book.listing("mill") == Listing { address: "1 Mill Lane", price: 380, status: :for_sale }
+  expect book.listing("quay")?.status == :sold(690)
+  expect book.listing("barn") is none
+}
+
+test "a record after a gap waits until the gap is filled" {
+  records = history()
+  var book = book_after([records[0], records[1], records[3]])
+  expect book == book_after(records[..2])
+
+  expect book.apply([records[3], records[2]]) == records[2..]
+  expect book == book_after(records)
+}
+
+test "a repeat doesn't undo a later record or raise a conflict" {
+  var book = book_after(history())
+  book.add_edit("mill", Edit { value: :price(500), at: minute(each(1, 9)) })
+  earlier = copy book
+  expect book.apply(history()).is_empty()
+  expect book == earlier
+}
+
+test "a conflict stays in the book until it's dismissed" {
+  records = history()
+  local = Edit { value: :price(500), at: minute(9) }
+  var book = book_after(records[..2])
+  book.add_edit("mill", local)
+  book.add_edit("quay", local)
+  _ = book.apply(records)
+
+  kept = Notice.conflict(Conflict { record: records[2], local, outcome: :edit_kept })
+  both = Notice.conflict(Conflict { record: records[3], local, outcome: :both_apply })
+  expect book.notices == [kept, both]
+  expect book.listing("mill")?.price == 500 and book.council_listing("mill")?.price == 380
+
+  book.dismiss([kept])
+  expect book.notices == [both] and book.edits("mill") == [local]
+}
+
+test "a change to a listing that was never listed is reported, and holds nothing up" {
+  stray = change_of(1, "barn", :withdrawn)
+  book = book_after([stray, history()[1]])
+  expect book.checkpoint == 2 and book.listing_ids() == ["quay"]
+  expect book.notices == [:unknown_listing(stray)]
+}
+
+test "only a listing that the council has listed can be edited" {
+  var book = Book.new()
+  local = Edit { value: :price(500), at: minute(1) }
+  expect book.add_edit("barn", local) fails UnknownListing { listing_id: "barn" }
+  expect book.drop_edit("barn", :price) fails UnknownListing { listing_id: "barn" }
+  expect book == Book.new()
+}
