@@ -76,18 +76,87 @@ internal fn Book.apply(edit self, received: [Record]) -> List<Record> {
     identical(self, old self)
   }
 
+  claim every notice in old @notices { @notices.has(notice) }
+  claim @shows_all(result)
+  claim @respects_edits(old self, result)
+
+  spec start = self
   run = unbroken_run(received, @checkpoint)
-  for record in run { @apply_next(record) }
+  for at, record in run {
+    invariant @checkpoint == start.checkpoint + at
+    invariant if at == 0 { identical(self, start) }
+    invariant @shows_all(run[..at])
+    invariant @respects_edits(start, run[..at])
+
+    @apply_next(record)
+  }
+
   run
+}
+
+// Whether each value that `records` set is in the council's version of its listing, unless a later
+// record set that field again, or the listing was reported as unknown.
+pub spec fn Book.shows_all(self, records: [Record]) -> Bool {
+  every i in 0..records.size {
+    every field: Field {
+      if new_value(records[i].change, field) is some(value) {
+        (@entries.get(records[i].listing_id) is some(entry) and entry.council.get(field) == value)
+          or @notices.has(:unknown_listing(records[i]))
+          or any later in i + 1..records.size {
+            records[later].listing_id == records[i].listing_id
+              and new_value(records[later].change, field) is not none
+          }
+      }
+    }
+  }
+}
+
+// Whether each edit in `earlier` is either still here, with a conflict for each of `records` that's
+// no newer and doesn't say the same, or has given way to a newer record that disagrees with it.
+pub spec fn Book.respects_edits(self, earlier: Book, records: [Record]) -> Bool {
+  every listing_id, entry in earlier.entries {
+    every local in entry.edits {
+      if @has_edit(listing_id, local) {
+        every record in records {
+          if record.listing_id == listing_id and record.at <= local.at {
+            new_value(record.change, local.value.field()) == local.value or @reports(record, local)
+          }
+        }
+      } else {
+        any record in records {
+          record.listing_id == listing_id
+            and record.at > local.at
+            and new_value(record.change, local.value.field()) is some(value)
+            and value != local.value
+        }
+      }
+    }
+  }
+}
+
+spec fn Book.has_edit(self, listing_id: Str, local: Edit) -> Bool {
+  @entries.get(listing_id) is some(entry) and entry.edits.has(local)
+}
+
+spec fn Book.reports(self, record: Record, local: Edit) -> Bool {
+  any notice in @notices {
+    notice is :conflict(conflict) and conflict.record == record and conflict.local == local
+  }
 }
 
 fn Book.apply_next(edit self, record: Record) {
   proved require record.sequence == @checkpoint + 1
+  claim @respects_edits(old self, [record])
+  claim every notice in old @notices { @notices.has(notice) }
+  claim every listing_id, entry in @entries {
+    every local in entry.edits { (old self).has_edit(listing_id, local) }
+  }
 
   if record.change is :listed(offer) and not @entries.has(record.listing_id) {
     @entries[record.listing_id] = Entry.new(offer)
   } else if edit @entries.get(record.listing_id) is some(entry) {
-    for conflict in entry.apply(record) { @notices.push(:conflict(conflict)) }
+    conflicts = entry.apply(record)
+    @notices.append(conflicts.map(conflict => Notice.conflict(conflict)))
   } else {
     @notices.push(:unknown_listing(record))
   }
