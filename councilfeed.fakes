@@ -1,0 +1,76 @@
+// Stand-ins for agencies' tests. A test that says `with councilfeed` gets new ones.
+
+import random
+import sim
+
+with Council = replaceable(StandInCouncil {})
+
+pub type Order = in_order | reversed | shuffled(seed: u64)
+
+// A council that behaves well until a test tells it not to. Inside `simulate`, it also goes down
+// and loses records by itself.
+pub shared type StandInCouncil {
+  // How many numbers each page covers.
+  pub page_size: Int where it >= 1 = 100,
+
+  // If this is set, each page has its records twice, and those of the page before it as well.
+  pub repeats: Bool = false,
+
+  // The order of the records in each page.
+  pub order: Order = :in_order,
+
+  published: List<Record> = [],
+  held_back: Set<Int> = Set(),
+  pages_before_outage: Size? = none,
+}
+
+// Adds a record to the feed, under the next number.
+pub fn StandInCouncil.publish(edit self, listing_id: Str, change: Change, at: Moment) {
+  @published.push(Record { sequence: @published.size + 1, listing_id, at, change })
+}
+
+// Leaves a gap in place of this record until it's released. It needn't be published yet.
+pub fn StandInCouncil.hold_back(edit self, sequence: Sequence) { @held_back.add(sequence) }
+
+pub fn StandInCouncil.release(edit self, sequence: Sequence) {
+  _ = @held_back.swap_remove(sequence)
+}
+
+// Serves this many more pages, and then fails every call until it comes back.
+pub fn StandInCouncil.go_down(edit self, after_pages: Size = 0) {
+  @pages_before_outage = after_pages
+}
+
+pub fn StandInCouncil.come_back(edit self) { @pages_before_outage = none }
+
+pub StandInCouncil is Council {
+  fn records_after(edit self, checkpoint: Checkpoint) -> Council.records_after {
+    if @pages_before_outage == 0 or sim.should_fail("council") {
+      return :failed("the council is down")
+    }
+
+    if @pages_before_outage is some(pages) { @pages_before_outage = pages - 1 }
+
+    start = min(checkpoint, @published.size)
+    var served = copy @published[start..].first_items(@page_size)
+    if @repeats {
+      served = @published[..start].last_items(@page_size) + served + served
+    }
+
+    served.retain(record => not @held_back.has(record.sequence))
+    if not served.is_empty() and sim.should_fail("council", "gap") {
+      _ = served.remove(Sim.below(served.size))
+    }
+
+    match @order {
+      :in_order => {}
+      :reversed => served.reverse()
+      :shuffled(seed) => {
+        var rng = random.new(seed)
+        rng.shuffle(edit served)
+      }
+    }
+
+    :page(Page { latest: @published.size, records: served })
+  }
+}

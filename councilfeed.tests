@@ -1,0 +1,108 @@
+with councilfeed
+
+fn minute(n: u8) -> Moment { Moment.epoch() + 1m * Int(n) }
+
+fn withdrawal(sequence: Sequence, listing_id: Str = "mill") -> Record {
+  Record { sequence, listing_id, at: minute(0), change: :withdrawn }
+}
+
+fn publish_withdrawals(count: Size) {
+  for _ in 0..count { Council.publish("mill", :withdrawn, minute(0)) }
+}
+
+fn numbers(run: [Record]) -> List<Int> { run.map(record => Int(record.sequence)) }
+
+fn expect_download(checkpoint: Checkpoint, expected: [Int], expected_stop: Stop) {
+  (run, stop) = download(checkpoint)
+  expect numbers(run) == expected
+  expect stop == expected_stop
+}
+
+fn served_after(checkpoint: Checkpoint) -> List<Int> {
+  :page(page) = Council.records_after(checkpoint) else panic("the stand-in is up")
+  numbers(page.records)
+}
+
+test "the stand-in serves the gaps, repeats and order that it's asked for" {
+  publish_withdrawals(7)
+  Council.page_size = 3
+  expect served_after(2) == [3, 4, 5]
+
+  Council.order = :reversed
+  Council.hold_back(4)
+  expect served_after(2) == [5, 3]
+
+  Council.order = :in_order
+  Council.repeats = true
+  expect served_after(2) == [1, 2, 3, 5, 3, 5]
+}
+
+test "the stand-in shuffles a page" {
+  publish_withdrawals(20)
+  in_order = served_after(0)
+  Council.order = :shuffled(seed: 1)
+  expect served_after(0) != in_order and served_after(0).sorted() == in_order
+}
+
+test "a download reads every page, however the records come" {
+  publish_withdrawals(7)
+  Council.page_size = each(1, 3, 100)
+  Council.repeats = each(false, true)
+  Council.order = each(Order.in_order, Order.reversed, Order.shuffled(seed: 1))
+  expect_download(2, [3, 4, 5, 6, 7], :caught_up)
+  expect_download(7, [], :caught_up)
+}
+
+test "a download stops at a gap, whether it's first, last or in the middle" {
+  publish_withdrawals(5)
+  Council.page_size = each(1, 2, 100)
+  missing = each(1, 3, 5)
+  Council.hold_back(missing)
+  expect_download(0, [1, 2, 3, 4, 5].first_items(missing - 1), :gap(missing))
+
+  Council.release(missing)
+  expect_download(0, [1, 2, 3, 4, 5], :caught_up)
+}
+
+test "an outage keeps the pages that came before it" {
+  publish_withdrawals(5)
+  Council.page_size = 2
+  Council.go_down(after_pages: 1)
+  expect_download(0, [1, 2], :outage("the council is down"))
+
+  Council.come_back()
+  expect_download(2, [3, 4, 5], :caught_up)
+}
+
+test "a call that times out is an outage" {
+  Council.records_after.answer_next(:timed_out)
+  expect_download(0, [], :outage("the call timed out"))
+}
+
+test "a feed that ends before the checkpoint isn't taken for being up to date" {
+  publish_withdrawals(2)
+  expect_download(5, [], :council_behind(2))
+}
+
+test "two different records with one number are reported" {
+  page = Page { latest: 2, records: [withdrawal(1), withdrawal(1, "quay"), withdrawal(2)] }
+  Council.records_after.answer_next(:page(page))
+  expect_download(0, [], :disputed(1))
+}
+
+test "a record beyond the page's latest number still shows a gap" {
+  Council.records_after.answer_next(:page(Page { latest: 0, records: [withdrawal(2)] }))
+  expect_download(0, [], :gap(1))
+}
+
+type EndlessCouncil {}
+
+EndlessCouncil is Council {
+  fn records_after(self, checkpoint: Checkpoint) -> Council.records_after {
+    :page(Page { latest: checkpoint + 3, records: [withdrawal(checkpoint + 1)] })
+  }
+}
+
+test "a feed that always has more doesn't keep a download going" {
+  with Council = EndlessCouncil {} { expect_download(0, [1, 2, 3], :caught_up) }
+}
