@@ -2,7 +2,7 @@
 
 pub module
 
-import ./core/records { runs_on, unbroken_run }
+import ./records { runs_on, unbroken_run }
 
 pub type Money = records.Money
 
