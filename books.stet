@@ -10,7 +10,9 @@ pub type Notice =
   | unknown_listing(Record)  // The record changes a listing that the council never listed.
 
 // Notices stay in the book until they're dismissed, so a crash just after a save can't lose one.
+// `revision` counts the saves, so that a store can refuse a book that was made from an old one.
 pub type Book {
+  pub readonly revision: Int where it >= 0,
   pub readonly checkpoint: Checkpoint,
   pub readonly notices: List<Notice>,
   entries: Map<Text, Entry>,
@@ -22,7 +24,9 @@ UnknownListing is Shown {
   fn text(self) -> Text { "the council hasn't listed {@listing_id}" }
 }
 
-pub fn Book.new() -> Book { Book { checkpoint: 0, notices: [], entries: Map() } }
+pub fn Book.new() -> Book {
+  Book { revision: 0, checkpoint: 0, notices: [], entries: Map() }
+}
 
 // Returns the ids in the order that the council first listed them.
 pub fn Book.listing_ids(self) -> List<Text> { @entries.keys() }
@@ -40,6 +44,12 @@ pub fn Book.council_listing(self, listing_id: Str) -> Listing? { @entries.get(li
 pub fn Book.edits(self, listing_id: Str) -> List<Edit> {
   entry = @entries.get(listing_id) else return []
   entry.edits
+}
+
+internal fn Book.advance_revision(edit self) { @revision += 1 }
+
+internal spec fn Book.is_next_revision_of(self, earlier: Book) -> Bool {
+  @revision == earlier.revision + 1 and identical(self, Book { ..earlier, revision: @revision })
 }
 
 internal fn Book.add_edit(edit self, listing_id: Str, local: Edit) fails UnknownListing {
@@ -96,7 +106,7 @@ internal fn Book.apply(edit self, received: [Record]) -> List<Record> {
 
 // Whether each value that `records` set is in the council's version of its listing, unless a later
 // record set that field again, or the listing was reported as unknown.
-pub spec fn Book.shows_all(self, records: [Record]) -> Bool {
+internal spec fn Book.shows_all(self, records: [Record]) -> Bool {
   every i in 0..records.size {
     every field: Field {
       if new_value(records[i].change, field) is some(value) {
@@ -113,7 +123,7 @@ pub spec fn Book.shows_all(self, records: [Record]) -> Bool {
 
 // Whether each edit in `earlier` is either still here, with a conflict for each of `records` that's
 // no newer and doesn't say the same, or has given way to a newer record that disagrees with it.
-pub spec fn Book.respects_edits(self, earlier: Book, records: [Record]) -> Bool {
+internal spec fn Book.respects_edits(self, earlier: Book, records: [Record]) -> Bool {
   every listing_id, entry in earlier.entries {
     every local in entry.edits {
       if @has_edit(listing_id, local) {

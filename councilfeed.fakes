@@ -3,7 +3,7 @@
 import random
 import sim
 
-with Council = replaceable(StandInCouncil {})
+with Council = replaceable(StandInCouncil {}), Store = replaceable(MemoryStore {})
 
 pub type Order = in_order | reversed | shuffled(seed: u64)
 
@@ -72,5 +72,21 @@ pub StandInCouncil is Council {
     }
 
     :page(Page { latest: @published.size, records: served })
+  }
+}
+
+// Keeps the book in memory. Inside `simulate`, a save may fail.
+pub shared type MemoryStore { pub readonly book: Book = Book.new() }
+
+pub MemoryStore is Store {
+  fn load(self) -> Store.load {
+    if @book.revision == 0 { :empty } else { :found(@book) }
+  }
+
+  fn save(edit self, book: Book) -> Store.save {
+    if book.revision - 1 != @book.revision { return :busy }
+    if sim.should_fail("store") { return :failed("the disk is full") }
+    @book = book
+    :saved
   }
 }

@@ -2,6 +2,8 @@
 
 pub module
 
+import ./books
+import ./listings
 import ./records { runs_on, unbroken_run }
 
 pub type Money = records.Money
@@ -12,6 +14,15 @@ pub type Price = records.Price
 pub type Offer = records.Offer
 pub type Change = records.Change
 pub type Record = records.Record
+pub type Listing = listings.Listing
+pub type Status = listings.Status
+pub type Field = listings.Field
+pub type Value = listings.Value
+pub type Edit = listings.Edit
+pub type Conflict = listings.Conflict
+pub type Outcome = listings.Outcome
+pub type Book = books.Book
+pub type Notice = books.Notice
 
 // `latest` is the highest number that the council has given out. Without it, a gap at the end of
 // the feed would look the same as being up to date.
@@ -21,6 +32,30 @@ pub port Council {
   // Asks for the next few records after `checkpoint`. They may come with gaps and repeats, and in
   // any order.
   records_after(checkpoint: Checkpoint) within 60s -> page(Page) | failed(Text)
+}
+
+pub port Store {
+  // Answers `empty` only if nothing was ever saved.
+  load() within 60s -> found(Book) | empty | failed(Text)
+
+  // Replaces the saved book, all at once, if that has the revision just before this one's. An empty
+  // store's is 0. Otherwise it changes nothing, and answers `busy`.
+  save(book: Book) keeps within 60s -> saved | busy | failed(Text)
+}
+
+pub type StoreError =
+  | busy  // Someone else changed the book first. Nothing was saved, so try again.
+  | not_loaded(Text)
+  | not_confirmed(Text)  // The save either happened in full or didn't happen. A load shows which.
+
+StoreError is Shown {
+  fn text(self) -> Text {
+    match self {
+      :busy => "someone else changed the listings at the same time, so nothing was saved"
+      :not_loaded(reason) => "can't load the listings: {reason}"
+      :not_confirmed(reason) => "the listings may not have been saved: {reason}"
+    }
+  }
 }
 
 // Why a pull went no further.
@@ -40,6 +75,83 @@ Stop is Shown {
       :council_behind(latest) => "the council's feed only goes up to record {latest}"
       :outage(reason) => "no usable answer from the council: {reason}"
     }
+  }
+}
+
+// `notices` has all that haven't been dismissed, including those of earlier batches.
+pub data Report { applied: List<Record>, checkpoint: Checkpoint, notices: List<Notice>, stop: Stop }
+
+// Records that have been applied to a copy of the saved book. Nothing is saved until the batch is
+// committed, and it has to be either committed or canceled.
+pub unique type Batch { pub readonly book: Book, pub readonly report: Report } must finish
+  claim @report.checkpoint == @book.checkpoint and @report.notices == @book.notices
+
+// Pulls a batch and commits it. A gap or an outage isn't a failure: what came before it is saved,
+// and the report says why it stopped.
+pub fn sync() -> Report fails StoreError uses Council, Store { pull().commit() }
+
+// Downloads the records after the saved checkpoint, and applies them to a copy of the book.
+pub fn pull() -> Batch fails StoreError uses Council, Store {
+  claim Store.save never called
+  claim if succeeds { last load() returned saved and result.follows(saved) }
+
+  checkpoint = load().checkpoint
+  (run, stop) = download(checkpoint)
+
+  // A download may be slow, so the batch starts from the book as it is now, with any new edits.
+  var book = load()
+  if book.checkpoint != checkpoint { fail :busy }
+
+  applied = book.apply(run)
+  report = Report { applied, checkpoint: book.checkpoint, notices: book.notices, stop }
+  Batch { book, report }
+}
+
+// Whether this batch's book is `saved` with the batch's records applied.
+spec fn Batch.follows(self, saved: Book) -> Bool {
+  runs_on(@report.applied, saved.checkpoint)
+    and @book.checkpoint == saved.checkpoint + @report.applied.size
+    and @book.revision == saved.revision
+    and @book.shows_all(@report.applied)
+    and @book.respects_edits(saved, @report.applied)
+}
+
+// Saves the listings, the notices and the checkpoint in one write. It fails with `busy` if anything
+// was saved since the pull, which this would overwrite.
+pub fn Batch.commit(take self) -> Report fails StoreError uses Store {
+  claim Store.save.calls.size == if old @report.applied.is_empty() { 0 } else { 1 }
+  claim before Store.save(saved) { saved.is_next_revision_of(old @book) }
+  claim succeeds == (old @report.applied.is_empty() or Store.save returned :saved)
+
+  Batch { book, report } = take self
+  if not report.applied.is_empty() { save(book) }
+  report
+}
+
+// Leaves the saved book as it was, so the next pull gets the same records.
+pub fn Batch.cancel(take self) uses nothing { Batch { .. } = take self }
+
+// Returns the saved book, or an empty one if there's none yet.
+pub fn load() -> Book fails StoreError uses Store {
+  match Store.load() {
+    :found(book) => book
+    :empty => Book.new()
+    :failed(reason) => fail :not_loaded(reason)
+    :timed_out | :cut_short(_) => fail :not_loaded("the call timed out")
+    :canceled => fail :not_loaded("the call was canceled")
+    :malformed => fail :not_loaded("the call broke")
+  }
+}
+
+fn save(take book: Book) fails StoreError uses Store {
+  book.advance_revision()
+  match Store.save(book) {
+    :saved => {}
+    :busy => fail :busy
+    :failed(reason) => fail :not_confirmed(reason)
+    :timed_out | :cut_short(_) => fail :not_confirmed("the call timed out")
+    :canceled => fail :not_confirmed("the call was canceled")
+    :malformed => fail :not_confirmed("the call broke")
   }
 }
 

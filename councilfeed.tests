@@ -106,3 +106,84 @@ EndlessCouncil is Council {
 test "a feed that always has more doesn't keep a download going" {
   with Council = EndlessCouncil {} { expect_download(0, [1, 2, 3], :caught_up) }
 }
+
+fn publish_mill() {
+  Council.publish("mill", :listed(Offer { address: "1 Mill Lane", price: 400 }), minute(1))
+}
+
+test "a sync goes on from the saved checkpoint" {
+  publish_mill()
+  expect sync().checkpoint == 1
+
+  Council.publish("mill", :repriced(380), minute(2))
+  report = sync()
+  expect numbers(report.applied) == [2] and report.checkpoint == 2 and report.stop == :caught_up
+  expect Council.records_after.calls.map(call => Int(call.args.checkpoint)) == [0, 1]
+  expect load().listing("mill")?.price == 380
+}
+
+test "a sync saves what came before a gap, and the rest once it's filled" {
+  publish_mill()
+  Council.publish("mill", :repriced(380), minute(2))
+  Council.publish("mill", :sold(375), minute(3))
+  Council.hold_back(2)
+  expect sync().stop == :gap(2)
+  expect load().checkpoint == 1 and load().listing("mill")?.status == :for_sale
+
+  Council.release(2)
+  expect sync().stop == :caught_up
+  expect load().listing("mill")
+    == Listing { address: "1 Mill Lane", price: 380, status: :sold(375) }
+}
+
+test "a sync that only gets repeats saves nothing" {
+  publish_mill()
+  _ = sync()
+  Council.repeats = true
+  expect sync().applied.is_empty()
+  expect Store.save.calls.size == 1
+}
+
+test "a batch can be looked at and canceled, and then comes again" {
+  publish_mill()
+  batch = pull()
+  previewed = batch.book.listing("mill")?.price
+  batch.cancel()
+  expect previewed == 400 and load() == Book.new()
+  expect numbers(sync().applied) == [1]
+}
+
+test "an old batch can't move the checkpoint back" {
+  publish_mill()
+  outcome = {
+    first = pull()
+    Council.publish("mill", :withdrawn, minute(2))
+    _ = sync() catch e { panic("{e}") }
+    first.commit().stop.text() catch e { e.text() }
+  }
+
+  expect outcome == StoreError.busy.text()
+  expect load().checkpoint == 2
+}
+
+test "a pull is refused if another sync moved the checkpoint during its download" {
+  publish_mill()
+  _ = sync()
+  Store.load.answer_next(:empty)
+  expect sync() fails :busy
+}
+
+test "a save that fails leaves the checkpoint where it was" {
+  publish_mill()
+  Store.save.answer_next(each(:failed("the disk is full"), :timed_out, :canceled, :malformed))
+  expect sync() fails :not_confirmed(_)
+  expect load() == Book.new()
+  expect sync().checkpoint == 1
+}
+
+test "a store that can't be read isn't taken for an empty one" {
+  publish_mill()
+  Store.load.answer_next(each(:failed("damaged"), :timed_out, :canceled, :malformed))
+  expect sync() fails :not_loaded(_)
+  expect Store.save never called
+}
