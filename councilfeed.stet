@@ -23,6 +23,7 @@ pub type Conflict = listings.Conflict
 pub type Outcome = listings.Outcome
 pub type Book = books.Book
 pub type Notice = books.Notice
+pub type UnknownListing = books.UnknownListing
 
 // `latest` is the highest number that the council has given out. Without it, a gap at the end of
 // the feed would look the same as being up to date.
@@ -130,6 +131,41 @@ pub fn Batch.commit(take self) -> Report fails StoreError uses Store {
 
 // Leaves the saved book as it was, so the next pull gets the same records.
 pub fn Batch.cancel(take self) uses nothing { Batch { .. } = take self }
+
+// Saves an edit that the agency made at the time `at`. It isn't sent to the council.
+pub fn edit_listing(listing_id: Str, value: Value, at: Moment) fails StoreError | UnknownListing
+    uses Store {
+  claim before Store.save(next) {
+    last load() returned saved and next.checkpoint == saved.checkpoint
+  }
+
+  var book = load()
+  book.add_edit(listing_id, Edit { value, at })
+  save(book)
+}
+
+// Gives up any edit of this field, so that the listing shows the council's value.
+pub fn drop_edit(listing_id: Str, field: Field) fails StoreError | UnknownListing uses Store {
+  claim before Store.save(next) {
+    last load() returned saved and next.checkpoint == saved.checkpoint
+  }
+
+  var book = load()
+  book.drop_edit(listing_id, field)
+  save(book)
+}
+
+// Removes notices that someone has seen. It changes no listing.
+pub fn dismiss(notices: [Notice]) fails StoreError uses Store {
+  claim before Store.save(next) {
+    last load() returned saved and next.checkpoint == saved.checkpoint
+  }
+
+  if notices.is_empty() { return }
+  var book = load()
+  book.dismiss(notices)
+  save(book)
+}
 
 // Returns the saved book, or an empty one if there's none yet.
 pub fn load() -> Book fails StoreError uses Store {

@@ -187,3 +187,71 @@ test "a store that can't be read isn't taken for an empty one" {
   expect sync() fails :not_loaded(_)
   expect Store.save never called
 }
+
+// The council cut the price at minute 2, and the agency raised it at minute 3, before it synced.
+fn set_up_clash() {
+  publish_mill()
+  _ = sync()
+  Council.publish("mill", :repriced(380), minute(2))
+  edit_listing("mill", :price(420), minute(3))
+}
+
+test "a newer edit is kept, and reported until the conflict is dismissed" {
+  set_up_clash()
+  conflict = Conflict {
+    record: Record { sequence: 2, listing_id: "mill", at: minute(2), change: :repriced(380) },
+    local: Edit { value: :price(420), at: minute(3) },
+    outcome: :edit_kept,
+  }
+
+  expect sync().notices == [:conflict(conflict)]
+  expect sync().notices == [:conflict(conflict)]
+
+  dismiss([:conflict(conflict)])
+  expect sync().notices.is_empty()
+  expect load().checkpoint == 2 and load().listing("mill")?.price == 420
+}
+
+test "the agency can take the council's side of a conflict" {
+  set_up_clash()
+  _ = sync()
+  drop_edit("mill", :price)
+  expect load().listing("mill")?.price == 380
+}
+
+test "an edit of an unknown listing saves nothing" {
+  expect edit_listing("barn", :price(1), minute(1)) fails UnknownListing { .. }
+  expect drop_edit("barn", :price) fails UnknownListing { .. }
+  expect Store.save never called
+}
+
+test "a batch can't overwrite an edit that was made after its pull" {
+  set_up_clash()
+  outcome = {
+    batch = pull()
+    edit_listing("mill", :price(430), minute(4)) catch _ { panic("the edit should be saved") }
+    batch.commit().stop.text() catch e { e.text() }
+  }
+
+  expect outcome == StoreError.busy.text()
+  expect load().checkpoint == 1
+  expect sync().notices.size == 1 and load().listing("mill")?.price == 430
+}
+
+test "an edit that's made during a download is part of the batch" {
+  set_up_clash()
+  with Council = EditingCouncil {} {
+    expect sync().notices is [:conflict(Conflict { local: Edit { value: :price(price), .. }, .. })]
+      and price == 430
+  }
+}
+
+// Someone edits the price while each page is on its way.
+type EditingCouncil {}
+
+EditingCouncil is Council {
+  fn records_after(self, checkpoint: Checkpoint) -> Council.records_after {
+    edit_listing("mill", :price(430), minute(4)) catch _ { panic("the edit should be saved") }
+    Council.records_after(checkpoint)
+  }
+}
