@@ -75,17 +75,18 @@ pub StandInCouncil is Council {
   }
 }
 
-// Keeps the book in memory. Inside `simulate`, a save may fail.
+// Keeps the book in memory. Inside `simulate`, a load or a save may fail.
 pub shared type MemoryStore { pub readonly book: Book = Book.new() }
 
 pub MemoryStore is Store {
   fn load(self) -> Store.load {
+    if sim.should_fail("load") { return :failed("the disk can't be read") }
     if @book.revision == 0 { :empty } else { :found(@book) }
   }
 
   fn save(edit self, book: Book) -> Store.save {
     if book.revision - 1 != @book.revision { return :busy }
-    if sim.should_fail("store") { return :failed("the disk is full") }
+    if sim.should_fail("save") { return :failed("the disk is full") }
     @book = book
     :saved
   }

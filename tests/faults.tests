@@ -1,0 +1,87 @@
+// The rules have to hold whatever fails, and whoever else is using the book.
+
+import councilfeed { Book, Council, Offer, Store }
+import sim
+import tasks
+
+with councilfeed
+
+const record_count = 5
+
+fn minute(n: Size) -> Moment { Moment.epoch() + 1m * n }
+
+// Record n lists the house "n", so a book's ids show which records it has applied.
+fn publish_houses() {
+  for n in 1..=record_count {
+    Council.publish("{n}", :listed(Offer { address: "{n} High Street", price: 100 }), minute(n))
+  }
+
+  Council.page_size = 2
+  Council.repeats = true
+  Council.order = :reversed
+}
+
+fn matches_its_checkpoint(book: Book) -> Bool {
+  book.listing_ids() == List.filled_by(book.checkpoint, i => "{i + 1}")
+}
+
+test "the saved listings always match the saved checkpoint" {
+  publish_houses()
+  always(
+    () => matches_its_checkpoint(Store.book),
+    () => {
+      simulate(() => sim.with_crashes(() => {
+        _ = councilfeed.sync() catch _ {}
+      }))
+    },
+  )
+
+  expect councilfeed.sync().checkpoint == record_count
+  expect matches_its_checkpoint(councilfeed.load())
+}
+
+test "syncs that run together apply each record once" {
+  publish_houses()
+  applied = simulate(only: [], () => tasks.map_index(3, _ => {
+    councilfeed.sync().applied
+        .map(record => Int(record.sequence)) catch councilfeed.StoreError(:busy) {
+      []
+    }
+  }))
+
+  expect applied.flat_map(numbers => numbers).sorted() == [1, 2, 3, 4, 5]
+}
+
+// Returns whether the work was confirmed.
+fn edit_or_sync(task: Int) -> Bool {
+  {
+    match task {
+      0 => councilfeed.edit_listing("1", :price(150), minute(20))
+      1 => councilfeed.edit_listing("2", :price(150), minute(20))
+      else => _ = councilfeed.sync()
+    }
+
+    true
+  } catch _ {
+    false
+  }
+}
+
+test "an edit that was confirmed survives the syncs and edits around it" {
+  publish_houses()
+  _ = councilfeed.sync()
+  Council.publish("1", :repriced(90), minute(10))
+  Council.publish("2", :repriced(90), minute(10))
+
+  confirmed = simulate(() => tasks.map_index(4, task => edit_or_sync(task)))
+
+  // Only a fault of the store can stop all four.
+  expect confirmed.has(true) or Store.save.calls.any(call => call.result is not :busy)
+
+  expect councilfeed.sync().stop == :caught_up
+  book = councilfeed.load()
+  for task, id in ["1", "2"] {
+    expect book.council_listing(id)?.price == 90
+    if confirmed[task] { expect book.listing(id)?.price == 150 }
+  }
+}

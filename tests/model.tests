@@ -1,0 +1,179 @@
+// Runs generated steps on the package and on a plain model of its rules, and compares the two.
+
+import councilfeed { Change, Council, Field, Offer, Order, Outcome, Price, Value }
+
+with councilfeed
+
+// There are few of each of these, so that steps often meet.
+type House = mill | quay
+type Amount = Int where 1 <= it <= 2
+type Minute = Int where 0 <= it <= 3
+type Number = Int where 1 <= it <= 8
+type News = listed(Amount) | repriced(Amount) | withdrawn | sold(Amount)
+type Typed = address(Amount) | price(Amount) | withdrawn | for_sale
+
+type Step =
+  | publish(House, News, Minute)
+  | type_in(House, Typed, Minute)
+  | revert(House, Field)
+  | hold_back(Number)
+  | release(Number)
+  | sync
+  | pull_and_cancel
+  | sync_in_outage
+  | dismiss
+
+fn moment(minute: Minute) -> Moment { Moment.epoch() + 1m * minute }
+
+fn price_of(amount: Amount) -> Price {
+  if amount == 1 { 100 } else { 200 }
+}
+
+fn change_of(news: News) -> Change {
+  match news {
+    :listed(n) => :listed(Offer { address: "{n} High Street", price: price_of(n) })
+    :repriced(n) => :repriced(price_of(n))
+    :withdrawn => :withdrawn
+    :sold(n) => :sold(price_of(n))
+  }
+}
+
+fn value_of(typed: Typed) -> (Field, Value) {
+  match typed {
+    :address(n) => (:address, :address("{n} High Street"))
+    :price(n) => (:price, :price(price_of(n)))
+    :withdrawn => (:status, :status(:withdrawn))
+    :for_sale => (:status, :status(:for_sale))
+  }
+}
+
+fn values_set_by(news: News) -> List<(Field, Value)> {
+  match news {
+    :listed(n) => [value_of(:address(n)), value_of(:price(n)), value_of(:for_sale)]
+    :repriced(n) => [value_of(:price(n))]
+    :withdrawn => [value_of(:withdrawn)]
+    :sold(n) => [(:status, :status(:sold(price_of(n))))]
+  }
+}
+
+data Model {
+  feed: List<(House, News, Minute)> = [],
+  held_back: Set<Int> = Set(),
+  checkpoint: Int = 0,
+  council: Map<(House, Field), Value> = Map(),
+  edits: Map<(House, Field), (Value, Minute)> = Map(),
+  notices: List<Text> = [],
+}
+
+fn Model.knows(self, house: House) -> Bool { @council.has((house, :price)) }
+
+fn Model.sync(edit self) {
+  while @checkpoint < @feed.size and not @held_back.has(@checkpoint + 1) {
+    (house, news, minute) = copy @feed[@checkpoint]
+    @checkpoint += 1
+    if @knows(house) or news is :listed(_) {
+      for field in Field.all { @receive(house, field, news, minute) }
+    } else {
+      @notices.push("{@checkpoint} unknown")
+    }
+  }
+}
+
+fn Model.receive(edit self, house: House, field: Field, news: News, minute: Minute) {
+  key = (house, field)
+  incoming = Map.of_pairs(values_set_by(news)).get(field).map(value => copy value)
+  if @edits.get(key) is some((mine, edited)) and incoming != mine {
+    if edited >= minute {
+      @note(mine, if incoming is none { :both_apply } else { :edit_kept })
+    } else if incoming is not none {
+      if @council.get(key) != mine { @note(mine, :edit_replaced) }
+      _ = @edits.swap_remove(key)
+    }
+  }
+
+  if incoming is some(value) { @council[key] = value }
+}
+
+fn Model.note(edit self, mine: Value, outcome: Outcome) {
+  @notices.push("{@checkpoint} {mine} {outcome}")
+}
+
+fn take_step(edit model: Model, step: Step) {
+  match step {
+    :publish(house, news, minute) => {
+      Council.publish(house.name, change_of(news), moment(minute))
+      model.feed.push((house, news, minute))
+    }
+    :type_in(house, typed, minute) => if model.knows(house) {
+      (field, value) = value_of(typed)
+      councilfeed.edit_listing(house.name, value, moment(minute))
+      model.edits[(house, field)] = (value, minute)
+    }
+    :revert(house, field) => if model.knows(house) {
+      councilfeed.drop_edit(house.name, field)
+      _ = model.edits.swap_remove((house, field))
+    }
+    :hold_back(number) => {
+      Council.hold_back(number)
+      model.held_back.add(number)
+    }
+    :release(number) => {
+      Council.release(number)
+      _ = model.held_back.swap_remove(number)
+    }
+    :sync => {
+      stop = councilfeed.sync().stop
+      model.sync()
+      expect stop
+        == if model.checkpoint == model.feed.size { :caught_up } else { :gap(model.checkpoint + 1) }
+    }
+    :pull_and_cancel => councilfeed.pull().cancel()
+    :sync_in_outage => {
+      Council.go_down()
+      expect councilfeed.sync().stop is :outage(_)
+      Council.come_back()
+    }
+    :dismiss => {
+      councilfeed.dismiss(councilfeed.load().notices)
+      model.notices.clear()
+    }
+  }
+}
+
+fn expect_same(model: Model) {
+  book = councilfeed.load()
+  expect book.checkpoint == model.checkpoint
+  for house in House.all {
+    for field in Field.all {
+      theirs = model.council.get((house, field))
+      shown = if model.edits.get((house, field)) is some((mine, _)) { some(mine) } else { theirs }
+      expect book.council_listing(house.name).map(listing => listing.get(field)) == theirs
+      expect book.listing(house.name).map(listing => listing.get(field)) == shown
+    }
+  }
+
+  notices = book.notices.map(notice => match notice {
+    :conflict(conflict) => "{conflict.record.sequence} {conflict.local.value} {conflict.outcome}"
+    :unknown_listing(record) => "{record.sequence} unknown"
+  })
+
+  expect notices.sorted() == model.notices.sorted()
+}
+
+test "the package agrees with a plain model" (
+  steps: List<Step>,
+  page_size: Number,
+  repeats: Bool,
+  order: Order,
+) {
+  Council.page_size = page_size
+  Council.repeats = repeats
+  Council.order = order
+
+  // One house is there from the start, so that most runs have something to edit.
+  var model = Model {}
+  for step in [Step.publish(:mill, :listed(1), 0), :sync] + steps + [Step.sync] {
+    take_step(edit model, step)
+    expect_same(model)
+  }
+}
