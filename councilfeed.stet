@@ -2,6 +2,7 @@
 
 pub module
 
+import json { Json }
 import ./books
 import ./listings
 import ./records { runs_on, unbroken_run }
@@ -27,7 +28,7 @@ pub type UnknownListing = books.UnknownListing
 
 // `latest` is the highest number that the council has given out. Without it, a gap at the end of
 // the feed would look the same as being up to date.
-pub data Page { latest: Checkpoint, records: List<Record> }
+pub data Page is Json { latest: Checkpoint, records: List<Record> }
 
 pub port Council {
   // Asks for the next few records after `checkpoint`. They may come with gaps and repeats, and in

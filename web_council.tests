@@ -1,0 +1,53 @@
+import time
+import web
+import ./councilfeed { Offer, Record }
+
+const page_json = """
+  \{"latest": 9, "records": [
+    \{"sequence": 4, "listing_id": "mill", "at": "2027-01-04T10:00:00+01:00",
+     "change": \{"listed": \{"address": "1 Mill Lane", "price": 400000}}},
+    \{"sequence": 5, "listing_id": "mill", "at": "2027-01-04T09:00:00Z",
+     "change": \{"repriced": 389999.99}},
+    \{"sequence": 6, "listing_id": "mill", "at": "2027-01-04T09:00:00Z", "change": "withdrawn"},
+    \{"sequence": 7, "listing_id": "mill", "at": "2027-01-04T09:00:00Z",
+     "change": \{"sold": 375000}, "buyer": "a field that we don't know"}
+  ]}
+  """
+
+fn ask(reply: web.SendResult) -> Council.records_after {
+  with grants.Site = grants.FakeSite { by_path: Map.of_pairs([("/records?after=3", reply)]) } {
+    with Council = WebCouncil {} { Council.records_after(3) }
+  }
+}
+
+test "each kind of record is read from the council's JSON" {
+  at = time.parse("2027-01-04T09:00:00Z") else panic("that's a time")
+  offer = Offer { address: "1 Mill Lane", price: 400_000 }
+  records = [
+    Record { sequence: 4, listing_id: "mill", at, change: :listed(offer) },
+    Record { sequence: 5, listing_id: "mill", at, change: :repriced(389_999.99) },
+    Record { sequence: 6, listing_id: "mill", at, change: :withdrawn },
+    Record { sequence: 7, listing_id: "mill", at, change: :sold(375_000) },
+  ]
+
+  expect ask(web.reply(200, page_json)) == :page(Page { latest: 9, records })
+}
+
+test "an error isn't taken for an empty page" {
+  expect ask(web.reply(each(401, 404, 503), page_json)) is :failed(_)
+}
+
+test "a page that can't be read in full is refused" {
+  body = each(
+    page_json.replace("withdrawn", "demolished"),
+    page_json.replace("375000", "-1"),
+    page_json.replace("389999.99", "389999.999"),
+    page_json.replace(`"sequence": 4`, `"sequence": 0`),
+    page_json.replace(`"latest": 9,`, ""),
+    page_json.replace("10:00:00+01:00", "10:00:00"),
+    page_json.replace("]}", ""),
+    "",
+  )
+
+  expect ask(web.reply(200, body)) is :failed(_)
+}
