@@ -1,6 +1,7 @@
 // The agency's local copy. The listings and the checkpoint are one value, so that neither can be
 // saved without the other.
 
+import json { Json }
 import ./listings { Conflict, Edit, Entry, Field, Listing, new_value }
 import ./records { Checkpoint, Record, is_undisputed, runs_on, unbroken_run }
 
@@ -17,6 +18,8 @@ pub type Book {
   pub readonly notices: List<Notice>,
   entries: Map<Text, Entry>,
 }
+
+pub Book is Json { is_saved = true }
 
 pub data UnknownListing { listing_id: Text }
 

@@ -3,7 +3,7 @@
 import random
 import sim
 
-with Council = replaceable(StandInCouncil {}), Store = replaceable(MemoryStore {})
+with Council = replaceable(StandInCouncil.new()), Store = replaceable(MemoryStore.new())
 
 pub type Order = in_order | reversed | shuffled(seed: u64)
 
@@ -23,6 +23,8 @@ pub shared type StandInCouncil {
   held_back: Set<Int> = Set(),
   pages_before_outage: Size? = none,
 }
+
+pub fn StandInCouncil.new() -> StandInCouncil { StandInCouncil {} }
 
 // Adds a record to the feed, under the next number.
 pub fn StandInCouncil.publish(edit self, listing_id: Str, change: Change, at: Moment) {
@@ -77,6 +79,8 @@ pub StandInCouncil is Council {
 
 // Keeps the book in memory. Inside `simulate`, a load or a save may fail.
 pub shared type MemoryStore { pub readonly book: Book = Book.new() }
+
+pub fn MemoryStore.new() -> MemoryStore { MemoryStore {} }
 
 pub MemoryStore is Store {
   fn load(self) -> Store.load {

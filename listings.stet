@@ -1,5 +1,6 @@
 // One listing: the council's version of it, the agency's edits, and what happens when they meet.
 
+import json { Json }
 import ./records { Change, Offer, Price, Record }
 
 pub type Status = for_sale | withdrawn | sold(Price)
@@ -25,11 +26,15 @@ pub data Conflict { record: Record, local: Edit, outcome: Outcome }
 // The council's version has every change that was applied, even one that an edit hides, so that
 // the agency can still go back to it.
 pub type Entry { pub readonly council: Listing, pub readonly edits: List<Edit> }
+  // Each field has at most one edit.
+  // allow(slow-guard): there are only three fields.
   claim every a in @edits {
     every b in @edits {
       if a.value.field() == b.value.field() { a == b }
     }
   }
+
+pub Entry is Json
 
 pub table Value.field(self) -> Field {
   :address(_) => :address

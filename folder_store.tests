@@ -1,0 +1,86 @@
+import sim
+import system { FakeDisk }
+import tasks
+import ./councilfeed { Council, Offer, StandInCouncil }
+
+with Council = StandInCouncil.new(), Fs, Disk, FileInfo, FileControl = FakeDisk.new()
+
+fn new_store() -> FolderStore { FolderStore { folder: grants.writable("agency") } }
+
+fn minute(n: Size) -> Moment { Moment.epoch() + 1m * n }
+
+fn publish_house(listing_id: Str) {
+  Council.publish(listing_id, :listed(Offer { address: "1 Mill Lane", price: 400 }), minute(1))
+}
+
+// Each of these opens the store anew, as another process would.
+fn sync() -> councilfeed.Report {
+  with Store = new_store() { councilfeed.sync() }
+}
+
+fn load() -> Book {
+  with Store = new_store() { councilfeed.load() }
+}
+
+fn raise_price(listing_id: Str, at: Moment) {
+  with Store = new_store() { councilfeed.edit_listing(listing_id, :price(420), at) }
+}
+
+test "the checkpoint, the edits and the conflicts outlast a power cut" {
+  publish_house("mill")
+  expect load() == Book.new()
+  _ = sync()
+  raise_price("mill", minute(2) + 2us)
+  Council.publish("mill", :repriced(380), minute(2) + 1us)
+  report = sync()
+
+  Disk.restart(each(0..9))
+  book = load()
+  expect book.checkpoint == 2 and book.listing("mill")?.price == 420
+  expect book.notices.size == 1 and book.notices == report.notices
+}
+
+test "a damaged file is neither read as empty nor overwritten" {
+  publish_house("mill")
+  damaged = each("", `{"revision": 1, "checkpoint": 1`, `{"revision": 1}`)
+  Fs.files["agency/book.json"] = copy damaged.bytes
+  expect sync() fails :not_loaded(_)
+  expect Fs.files["agency/book.json"].utf8_lossy() == damaged
+}
+
+test "a full disk leaves the last book in place" {
+  publish_house("mill")
+  _ = sync()
+  publish_house("quay")
+  Fs.free_bytes = 20
+  expect sync() fails :not_confirmed(_)
+  expect load().checkpoint == 1 and load().listing_ids() == ["mill"]
+}
+
+test "whatever fails, the file's listings match its checkpoint" {
+  houses: List<Text> = ["mill", "quay", "barn"]
+  publish_house(houses[0])
+  _ = sync()
+  for house in houses[1..] { publish_house(house) }
+  Council.page_size = 1
+
+  confirmed = simulate(() => sim.with_crashes(() => sync().checkpoint catch _ { 1 }))
+  Disk.restart(Sim.below(9))
+  book = load()
+  expect book.checkpoint >= confirmed and book.listing_ids() == houses[..book.checkpoint]
+  expect sync().checkpoint == 3
+}
+
+test "processes that share the folder don't overwrite each other" {
+  houses: List<Text> = ["mill", "quay", "barn"]
+  for house in houses { publish_house(house) }
+  _ = sync()
+
+  confirmed = simulate(only: [], () => tasks.map(houses, house => {
+    raise_price(house, minute(2)) catch councilfeed.StoreError(:busy) { return false }
+    true
+  }))
+
+  expect confirmed.has(true)
+  expect houses.map(house => load().listing(house)?.price == 420) == confirmed
+}
