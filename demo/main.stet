@@ -1,0 +1,86 @@
+// An agency's command for keeping its listings in step. COUNCIL_URL names the feed, and DATA the
+// folder for the listings.
+
+import cli
+import councilfeed { Council, Notice, Price, Status, Store }
+import grants
+import settings
+import web
+import councilfeed/folder_store { FolderStore }
+import councilfeed/web_council { WebCouncil }
+
+// Keeps listings in step with a council's feed.
+data Agency { command: Command }
+
+type Command =
+  | sync                            // apply the council's new records
+  | list                            // show the listings
+  | price(id: Text, amount: Price)  // change a listing's price here
+  | revert(id: Text)                // go back to the council's price
+  | dismiss                         // clear the notices
+
+Agency is cli.Cli { command as "COMMAND" }
+
+fn main() -> u8 {
+  agency = cli.read<Agency>("agency") catch e { return cli.report(e) }
+  folder = grants.writable(settings.path("DATA") else "tmp/agency")
+  with Store = FolderStore { folder } {
+    match agency.command {
+      :sync => return sync_with_council()
+      :list => print_listings()
+      :price(id, amount) => councilfeed.edit_listing(id, :price(amount), Clock.now())
+      :revert(id) => councilfeed.drop_edit(id, :price)
+      :dismiss => councilfeed.dismiss(councilfeed.load().notices)
+    }
+  }
+
+  0
+}
+
+// Returns 0 if it caught up, and 3 if it has to be run again later.
+fn sync_with_council() -> u8 {
+  council = web.Client { site: web.site(settings.url("COUNCIL_URL") else "http://127.0.0.1:8047") }
+
+  // The package can ask this host for pages of records, and can send nothing else.
+  pages = grants.get("/records").allow_extra([], ["after"]).max_calls(Int.max_value())
+  report = with grants.Site = grants.allow(council, [pages]), Council = WebCouncil {} {
+    councilfeed.sync()
+  }
+
+  Console.print("applied {report.applied.size}, checkpoint {report.checkpoint}, {report.stop}")
+  for notice in report.notices { Console.print(describe(notice)) }
+  if report.stop is :caught_up { 0 } else { 3 }
+}
+
+fn print_listings() {
+  book = councilfeed.load()
+  for id in book.listing_ids() {
+    listing = book.listing(id) else panic("each id has a listing")
+    Console.print("{id}: {listing.address}, {listing.price}, {describe_status(listing.status)}")
+  }
+}
+
+fn describe_status(status: Status) -> Text {
+  match status {
+    :for_sale => "for sale"
+    :withdrawn => "withdrawn"
+    :sold(price) => "sold for {price}"
+  }
+}
+
+fn describe(notice: Notice) -> Text {
+  match notice {
+    :unknown_listing(record) =>
+      "record {record.sequence} is for {record.listing_id}, which isn't listed"
+    :conflict(conflict) => {
+      record = conflict.record
+      ending = match conflict.outcome {
+        :edit_kept => "was kept over"
+        :edit_replaced => "gave way to"
+        :both_apply => "was made without knowing of"
+      }
+
+      "conflict on {record.listing_id}: our {conflict.local.value} {ending} record {record.sequence}, {record.change}"
+    }
+  }
+}

@@ -1,0 +1,64 @@
+#!/bin/sh
+# Runs the built demo against a council on the loopback address, with a real folder.
+set -e
+
+work=$(mktemp -d)
+council=
+trap 'stop_council; rm -rf "$work"' EXIT
+export COUNCIL_URL DATA="$work/agency"
+stet build demo/main.stet -o "$work/demo" > "$work/build.log" 2>&1 || { cat "$work/build.log"; exit 1; }
+
+stop_council() {
+  if [ -n "$council" ]; then
+    kill "$council"
+    wait "$council" 2> /dev/null || true
+    council=
+  fi
+}
+
+start_council() {
+  stop_council
+  rm -f "$work/ready"
+  mkfifo "$work/ready"
+  python3 demo/council.py --port 0 "$@" > "$work/ready" &
+  council=$!
+  read -r COUNCIL_URL < "$work/ready"
+}
+
+# expect CODE OUTPUT ARGUMENT...
+expect() {
+  expected_code=$1 expected=$2 code=0
+  shift 2
+  output=$("$work/demo" "$@") || code=$?
+  if [ "$code" != "$expected_code" ] || [ "$output" != "$expected" ]; then
+    printf '%s: expected exit %s and\n%s\nbut got exit %s and\n%s\n' \
+      "$*" "$expected_code" "$expected" "$code" "$output"
+    exit 1
+  fi
+}
+
+start_council --hold-back 3
+expect 3 "applied 2, checkpoint 2, waiting for record 3" sync
+expect 0 "" price mill 420000
+
+start_council
+expect 0 "applied 2, checkpoint 4, caught up
+conflict on mill: our price(420000.00) was kept over record 3, repriced(380000.00)" sync
+expect 0 "mill: 1 Mill Lane, 420000.00, for sale
+quay: 2 Quay Street, 700000.00, sold for 690000.00" list
+
+expect 0 "" revert mill
+expect 0 "" dismiss
+expect 0 "applied 0, checkpoint 4, caught up" sync
+expect 0 "mill: 1 Mill Lane, 380000.00, for sale
+quay: 2 Quay Street, 700000.00, sold for 690000.00" list
+
+start_council --extra-listings 100000
+expect 0 "applied 200000, checkpoint 200004, caught up" sync
+[ "$("$work/demo" list | grep -c "High Street, 290000.00, for sale")" = 100000 ]
+
+stop_council
+cp "$DATA/book.json" "$work/before.json"
+expect 3 "applied 0, checkpoint 200004, no usable answer from the council: it wasn't sent, \
+because the connection failed: connection refused" sync
+cmp "$DATA/book.json" "$work/before.json"
