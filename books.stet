@@ -90,7 +90,7 @@ internal fn Book.apply(edit self, received: [Record]) -> List<Record> {
   }
 
   claim every notice in old @notices { @notices.has(notice) }
-  claim @shows_all(result)
+  claim @shows_all(old self, result)
   claim @respects_edits(old self, result)
 
   spec start = self
@@ -98,7 +98,11 @@ internal fn Book.apply(edit self, received: [Record]) -> List<Record> {
   for at, record in run {
     invariant @checkpoint == start.checkpoint + at
     invariant if at == 0 { identical(self, start) }
-    invariant @shows_all(run[..at])
+    invariant every listing_id: Text {
+      if is_listed(listing_id, start, run[..at]) { @entries.has(listing_id) }
+    }
+
+    invariant @shows_all(start, run[..at])
     invariant @respects_edits(start, run[..at])
 
     @apply_next(record)
@@ -108,13 +112,14 @@ internal fn Book.apply(edit self, received: [Record]) -> List<Record> {
 }
 
 // Whether each value that `records` set is in the council's version of its listing, unless a later
-// record set that field again, or the listing was reported as unknown.
-internal spec fn Book.shows_all(self, records: [Record]) -> Bool {
+// record set that field again, or the listing had never been listed and that was reported.
+internal spec fn Book.shows_all(self, earlier: Book, records: [Record]) -> Bool {
   every i in 0..records.size {
     every field: Field {
       if new_value(records[i].change, field) is some(value) {
         (@entries.get(records[i].listing_id) is some(entry) and entry.council.get(field) == value)
-          or @notices.has(:unknown_listing(records[i]))
+          or (@notices.has(:unknown_listing(records[i]))
+            and not is_listed(records[i].listing_id, earlier, records[..i + 1]))
           or any later in i + 1..records.size {
             records[later].listing_id == records[i].listing_id
               and new_value(records[later].change, field) is not none
@@ -144,6 +149,12 @@ internal spec fn Book.respects_edits(self, earlier: Book, records: [Record]) -> 
         }
       }
     }
+  }
+}
+
+spec fn is_listed(listing_id: Str, earlier: Book, records: [Record]) -> Bool {
+  earlier.entries.has(listing_id) or any record in records {
+    record.listing_id == listing_id and record.change is :listed(_)
   }
 }
 

@@ -5,7 +5,7 @@ pub module
 import json { Json }
 import ./books
 import ./listings
-import ./records { runs_on, unbroken_run }
+import ./records { is_undisputed, runs_on, unbroken_run }
 
 pub type Money = records.Money
 
@@ -96,6 +96,11 @@ pub fn sync() -> Report fails StoreError uses Council, Store { pull().commit() }
 pub fn pull() -> Batch fails StoreError uses Council, Store {
   claim Store.save never called
   claim if succeeds { last load() returned saved and result.follows(saved) }
+  claim if succeeds {
+    every record in result.report.applied {
+      any Council.records_after(_) returned answer { vouches_for(answer, record) }
+    }
+  }
 
   checkpoint = load().checkpoint
   (run, stop) = download(checkpoint)
@@ -114,7 +119,7 @@ spec fn Batch.follows(self, saved: Book) -> Bool {
   runs_on(@report.applied, saved.checkpoint)
     and @book.checkpoint == saved.checkpoint + @report.applied.size
     and @book.revision == saved.revision
-    and @book.shows_all(@report.applied)
+    and @book.shows_all(saved, @report.applied)
     and @book.respects_edits(saved, @report.applied)
 }
 
@@ -195,11 +200,17 @@ fn save(take book: Book) fails StoreError uses Store {
 // Reads pages until it has caught up, or a page brings nothing that can be applied.
 fn download(checkpoint: Checkpoint) -> (List<Record>, Stop) uses Council {
   claim runs_on(result.0, checkpoint)
+  claim every record in result.0 {
+    any Council.records_after(_) returned answer { vouches_for(answer, record) }
+  }
 
   // The first page sets the goal, so that a busy feed can't keep a pull going for ever.
   var run = List<Record>(), goal: Checkpoint? = none
   loop {
     invariant runs_on(run, checkpoint)
+    invariant every record in run {
+      any Council.records_after(_) returned answer { vouches_for(answer, record) }
+    }
 
     reached = checkpoint + run.size
     page = match Council.records_after(reached) {
@@ -218,6 +229,10 @@ fn download(checkpoint: Checkpoint) -> (List<Record>, Stop) uses Council {
     run.append(more)
     if checkpoint + run.size >= latest { return (run, :caught_up) }
   }
+}
+
+spec fn vouches_for(answer: Council.records_after, record: Record) -> Bool {
+  answer is :page(page) and is_undisputed(record, page.records)
 }
 
 // A page's records may be more recent than its `latest`.
