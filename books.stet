@@ -10,6 +10,18 @@ pub type Notice =
   | conflict(Conflict)
   | unknown_listing(Record)  // The record changes a listing that the council never listed.
 
+Notice is Json
+
+Notice is Shown {
+  fn text(self) -> Text {
+    match self {
+      :conflict(conflict) => conflict.text()
+      :unknown_listing(record) =>
+        "record {record.sequence} ({record.change}) is for {record.listing_id}, which isn't listed"
+    }
+  }
+}
+
 // Notices stay in the book until they're dismissed, so a crash just after a save can't lose one.
 // `revision` counts the saves, so that a store can refuse a book that was made from an old one.
 pub type Book {

@@ -59,6 +59,8 @@ test "a conflict stays in the book until it's dismissed" {
   kept = Notice.conflict(Conflict { record: records[2], local, outcome: :edit_kept })
   both = Notice.conflict(Conflict { record: records[3], local, outcome: :both_apply })
   expect book.notices == [kept, both]
+  expect "{both}"
+    == "conflict on quay: our price 500.00 was set without knowing of record 4 (sold for 690.00)"
   expect book.listing("mill")?.price == 500 and book.council_listing("mill")?.price == 380
 
   book.dismiss([kept])
@@ -70,6 +72,7 @@ test "a change to a listing that was never listed is reported, and holds nothing
   book = book_after([stray, history()[1]])
   expect book.checkpoint == 2 and book.listing_ids() == ["quay"]
   expect book.notices == [:unknown_listing(stray)]
+  expect "{book.notices[0]}" == "record 1 (withdrawn) is for barn, which isn't listed"
 }
 
 test "only a listing that the council has listed can be edited" {

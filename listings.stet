@@ -36,6 +36,44 @@ pub type Entry { pub readonly council: Listing, pub readonly edits: List<Edit> }
 
 pub Entry is Json
 
+Status is Json
+
+Status is Shown {
+  fn text(self) -> Text {
+    match self {
+      :for_sale => "for sale"
+      :withdrawn => "withdrawn"
+      :sold(price) => "sold for {price}"
+    }
+  }
+}
+
+Value is Json
+
+Value is Shown {
+  fn text(self) -> Text {
+    match self {
+      :address(address) => "address {address}"
+      :price(price) => "price {price}"
+      :status(status) => "status {status}"
+    }
+  }
+}
+
+Conflict is Json
+
+Conflict is Shown {
+  fn text(self) -> Text {
+    verdict = match @outcome {
+      :edit_kept => "was kept over"
+      :edit_replaced => "gave way to"
+      :both_apply => "was set without knowing of"
+    }
+
+    "conflict on {@record.listing_id}: our {@local.value} {verdict} record {@record.sequence} ({@record.change})"
+  }
+}
+
 pub table Value.field(self) -> Field {
   :address(_) => :address
   :price(_)   => :price

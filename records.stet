@@ -1,5 +1,7 @@
 // The council's numbered change records, and which of them may be applied next.
 
+import json { Json }
+
 // A record's number. The council gives its first record 1, and each later one the next number.
 pub type Sequence = Int where it >= 1
 
@@ -10,6 +12,19 @@ pub type Money = Decimal(2)
 pub type Price = Money where it >= 0
 
 pub type Change = listed(Offer) | repriced(Price) | withdrawn | sold(Price)
+
+Change is Json
+
+Change is Shown {
+  fn text(self) -> Text {
+    match self {
+      :listed(offer) => "{offer.address} listed at {offer.price}"
+      :repriced(price) => "repriced to {price}"
+      :withdrawn => "withdrawn"
+      :sold(price) => "sold for {price}"
+    }
+  }
+}
 
 pub data Offer { address: Text, price: Price }
 

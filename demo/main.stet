@@ -2,7 +2,7 @@
 // folder for the listings.
 
 import cli
-import councilfeed { Council, Notice, Price, Status, Store }
+import councilfeed { Council, Price, Store }
 import grants
 import settings
 import web
@@ -48,7 +48,7 @@ fn sync_with_council() -> u8 {
   }
 
   Console.print("applied {report.applied.size}, checkpoint {report.checkpoint}, {report.stop}")
-  for notice in report.notices { Console.print(describe(notice)) }
+  for notice in report.notices { Console.print(notice.text()) }
   if report.stop is :caught_up { 0 } else { 3 }
 }
 
@@ -56,31 +56,6 @@ fn print_listings() {
   book = councilfeed.load()
   for id in book.listing_ids() {
     listing = book.listing(id) else panic("each id has a listing")
-    Console.print("{id}: {listing.address}, {listing.price}, {describe_status(listing.status)}")
-  }
-}
-
-fn describe_status(status: Status) -> Text {
-  match status {
-    :for_sale => "for sale"
-    :withdrawn => "withdrawn"
-    :sold(price) => "sold for {price}"
-  }
-}
-
-fn describe(notice: Notice) -> Text {
-  match notice {
-    :unknown_listing(record) =>
-      "record {record.sequence} is for {record.listing_id}, which isn't listed"
-    :conflict(conflict) => {
-      record = conflict.record
-      ending = match conflict.outcome {
-        :edit_kept => "was kept over"
-        :edit_replaced => "gave way to"
-        :both_apply => "was made without knowing of"
-      }
-
-      "conflict on {record.listing_id}: our {conflict.local.value} {ending} record {record.sequence}, {record.change}"
-    }
+    Console.print("{id}: {listing.address}, {listing.price}, {listing.status}")
   }
 }

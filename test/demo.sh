@@ -43,7 +43,7 @@ expect 0 "" price mill 420000
 
 start_council
 expect 0 "applied 2, checkpoint 4, caught up
-conflict on mill: our price(420000.00) was kept over record 3, repriced(380000.00)" sync
+conflict on mill: our price 420000.00 was kept over record 3 (repriced to 380000.00)" sync
 expect 0 "mill: 1 Mill Lane, 420000.00, for sale
 quay: 2 Quay Street, 700000.00, sold for 690000.00" list
 
