@@ -2,7 +2,7 @@
 
 ## Open questions
 - **Who wins when an edit and a change have the same time?** The spec only protects a newer edit. A tie counts as newer here, since that loses nothing.
-- **What happens to an older edit that disagrees?** The council's value replaces it, and that's reported as a conflict too.
+- **What happens to an older edit that disagrees?** The council's value replaces it, and that's reported as a conflict too, unless the council had already taken the edit up.
 - **Is a newer edit a conflict if the change says the same thing?** Not here, since there's nothing to settle. The edit is kept.
 - **Is it one if the change is to another field of the listing?** It is here, since the edit was made without knowing of the change. Both take effect.
 - **What if a record changes a listing that the council never listed?** Stopping would block the feed for good. So the record counts as applied, changes no listing, and is reported.
@@ -20,3 +20,7 @@
 - A price is an exact amount with two decimal places, and isn't negative. The feed has no currencies.
 - A new listing under an id that's already in use puts that listing back on the market, with the new address and price.
 - A price change doesn't put a withdrawn or sold listing back on the market. A sale has its own price, and leaves the asking price as it was.
+- Only a listing that the council has listed can be edited. Edits aren't sent to the council.
+- A second edit of a field takes the place of the first, whatever their times.
+- Dismissing a conflict leaves the edit in place.
+- A pull stops once it has what the council had published at its first page. Records after a gap aren't kept, and are asked for again.
