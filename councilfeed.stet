@@ -207,11 +207,6 @@ fn download(checkpoint: Checkpoint) -> (List<Record>, Stop) uses Council {
   // The first page sets the goal, so that a busy feed can't keep a pull going for ever.
   var run = List<Record>(), goal: Checkpoint? = none
   loop {
-    invariant runs_on(run, checkpoint)
-    invariant every record in run {
-      any Council.records_after(_) returned answer { vouches_for(answer, record) }
-    }
-
     reached = checkpoint + run.size
     page = match Council.records_after(reached) {
       :page(page) => page

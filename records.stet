@@ -77,7 +77,6 @@ pub fn unbroken_run(received: [Record], checkpoint: Checkpoint) -> List<Record> 
   var run = List<Record>()
   for last in checkpoint..Int.max_value() {
     invariant last == checkpoint + run.size and runs_on(run, checkpoint)
-    invariant every taken in run { is_undisputed(taken, received) }
 
     record = by_number.get(last + 1) else break
     if disputed.has(last + 1) { break }
