@@ -78,8 +78,17 @@ internal fn Book.drop_edit(edit self, listing_id: Str, field: Field) fails Unkno
 }
 
 internal fn Book.dismiss(edit self, notices: [Notice]) {
+  claim @follows_dismissal(old self, notices)
+
   dismissed = Set.of(notices)
   @notices.retain(notice => not dismissed.has(notice))
+}
+
+// Whether this is `earlier` without the `dismissed` notices, and otherwise the same. Like the other
+// comparisons of two books, it leaves out the revision, which moves when a book is saved.
+internal spec fn Book.follows_dismissal(self, earlier: Book, dismissed: [Notice]) -> Bool {
+  @notices == earlier.notices.filter(notice => not dismissed.has(notice))
+    and identical(self, Book { ..earlier, revision: @revision, notices: @notices })
 }
 
 // Applies the records that follow the checkpoint, up to the first gap, and returns them.

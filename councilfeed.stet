@@ -164,8 +164,19 @@ pub fn drop_edit(listing_id: Str, field: Field) fails StoreError | UnknownListin
 // Removes notices that someone has seen. It changes no listing.
 pub fn dismiss(notices: [Notice]) fails StoreError uses Store {
   claim before Store.save(next) {
-    last load() returned saved and next.checkpoint == saved.checkpoint
+    last load() returned saved
+      and next.revision == saved.revision + 1
+      and next.follows_dismissal(saved, notices)
   }
+
+  // A notice that nobody has seen is never lost.
+  claim before Store.save(next) {
+    last load() returned saved
+      and every notice in saved.notices { next.notices.has(notice) or notices.has(notice) }
+  }
+
+  claim Store.save.calls.size == if notices.is_empty() or load failed _ { 0 } else { 1 }
+  claim succeeds == (notices.is_empty() or Store.save returned :saved)
 
   if notices.is_empty() { return }
   var book = load()

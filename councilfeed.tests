@@ -212,6 +212,19 @@ test "a newer edit is kept, and reported until the conflict is dismissed" {
   expect load().checkpoint == 2 and load().listing("mill")?.price == 420
 }
 
+test "dismissing what was seen keeps a conflict that came later" {
+  set_up_clash()
+  seen = sync().notices
+  Council.publish("mill", :withdrawn, minute(2))
+  unseen = sync().notices[1]
+
+  // The second time, the notices are no longer in the book.
+  for _ in 0..2 {
+    dismiss(seen)
+    expect load().notices == [unseen]
+  }
+}
+
 test "the agency can take the council's side of a conflict" {
   set_up_clash()
   _ = sync()

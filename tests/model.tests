@@ -1,6 +1,6 @@
 // Runs generated steps on the package and on a plain model of its rules, and compares the two.
 
-import councilfeed { Change, Council, Field, Offer, Order, Outcome, Price, Value }
+import councilfeed { Change, Council, Field, Notice, Offer, Order, Outcome, Price, Value }
 
 with councilfeed
 
@@ -22,6 +22,7 @@ type Step =
   | pull_and_cancel
   | sync_in_outage
   | dismiss
+  | dismiss_record(Number)
 
 fn moment(minute: Minute) -> Moment { Moment.epoch() + 1m * minute }
 
@@ -137,6 +138,19 @@ fn take_step(edit model: Model, step: Step) {
       councilfeed.dismiss(councilfeed.load().notices)
       model.notices.clear()
     }
+    :dismiss_record(number) => {
+      councilfeed.dismiss(
+        councilfeed.load().notices.filter(notice => summary(notice).starts_with("{number} "))
+      )
+      model.notices.retain(notice => not notice.starts_with("{number} "))
+    }
+  }
+}
+
+fn summary(notice: Notice) -> Text {
+  match notice {
+    :conflict(conflict) => "{conflict.record.sequence} {conflict.local.value} {conflict.outcome}"
+    :unknown_listing(record) => "{record.sequence} unknown"
   }
 }
 
@@ -152,12 +166,7 @@ fn expect_same(model: Model) {
     }
   }
 
-  notices = book.notices.map(notice => match notice {
-    :conflict(conflict) => "{conflict.record.sequence} {conflict.local.value} {conflict.outcome}"
-    :unknown_listing(record) => "{record.sequence} unknown"
-  })
-
-  expect notices.sorted() == model.notices.sorted()
+  expect book.notices.map(summary).sorted() == model.notices.sorted()
 }
 
 test "the package agrees with a plain model" (
