@@ -68,13 +68,43 @@ internal spec fn Book.is_next_revision_of(self, earlier: Book) -> Bool {
 }
 
 internal fn Book.add_edit(edit self, listing_id: Str, local: Edit) fails UnknownListing {
+  claim succeeds == ((old self).council_listing(listing_id) is not none)
+  claim if succeeds {
+    @follows_edit(old self, listing_id, local.value.field(), local)
+  }
+
   edit entry = @entries.get(listing_id) else fail UnknownListing { listing_id }
   entry.add_edit(local)
 }
 
 internal fn Book.drop_edit(edit self, listing_id: Str, field: Field) fails UnknownListing {
+  claim succeeds == ((old self).council_listing(listing_id) is not none)
+  claim if succeeds { @follows_edit(old self, listing_id, field, none) }
+
   edit entry = @entries.get(listing_id) else fail UnknownListing { listing_id }
   entry.drop_edit(field)
+}
+
+// Whether this is `earlier` with `now` as the edit of one field of one listing, and otherwise the
+// same. This and the other `follows_` functions leave out the revision, which only a save moves.
+internal spec fn Book.follows_edit(
+  self,
+  earlier: Book,
+  edited_id: Str,
+  field: Field,
+  now: Edit?,
+) -> Bool {
+  identical(self, Book { ..earlier, revision: @revision, entries: @entries })
+    and every listing_id: Text {
+      @council_listing(listing_id) == earlier.council_listing(listing_id) and every local: Edit {
+        @has_edit(listing_id, local)
+          == if listing_id == edited_id and local.value.field() == field {
+            now == local
+          } else {
+            earlier.has_edit(listing_id, local)
+          }
+      }
+    }
 }
 
 internal fn Book.dismiss(edit self, notices: [Notice]) {
@@ -84,8 +114,7 @@ internal fn Book.dismiss(edit self, notices: [Notice]) {
   @notices.retain(notice => not dismissed.has(notice))
 }
 
-// Whether this is `earlier` without the `dismissed` notices, and otherwise the same. Like the other
-// comparisons of two books, it leaves out the revision, which moves when a book is saved.
+// Whether this is `earlier` without the `dismissed` notices, and otherwise the same.
 internal spec fn Book.follows_dismissal(self, earlier: Book, dismissed: [Notice]) -> Bool {
   @notices == earlier.notices.filter(notice => not dismissed.has(notice))
     and identical(self, Book { ..earlier, revision: @revision, notices: @notices })

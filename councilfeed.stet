@@ -142,8 +142,13 @@ pub fn Batch.cancel(take self) uses nothing { Batch { .. } = take self }
 pub fn edit_listing(listing_id: Str, value: Value, at: Moment) fails StoreError | UnknownListing
     uses Store {
   claim before Store.save(next) {
-    last load() returned saved and next.checkpoint == saved.checkpoint
+    last load() returned saved
+      and next.revision == saved.revision + 1
+      and next.follows_edit(saved, listing_id, value.field(), Edit { value, at })
   }
+
+  claim Store.save.calls.size == if loaded_book_has(listing_id) { 1 } else { 0 }
+  claim succeeds == Store.save returned :saved
 
   var book = load()
   book.add_edit(listing_id, Edit { value, at })
@@ -153,12 +158,21 @@ pub fn edit_listing(listing_id: Str, value: Value, at: Moment) fails StoreError 
 // Gives up any edit of this field, so that the listing shows the council's value.
 pub fn drop_edit(listing_id: Str, field: Field) fails StoreError | UnknownListing uses Store {
   claim before Store.save(next) {
-    last load() returned saved and next.checkpoint == saved.checkpoint
+    last load() returned saved
+      and next.revision == saved.revision + 1
+      and next.follows_edit(saved, listing_id, field, none)
   }
+
+  claim Store.save.calls.size == if loaded_book_has(listing_id) { 1 } else { 0 }
+  claim succeeds == Store.save returned :saved
 
   var book = load()
   book.drop_edit(listing_id, field)
   save(book)
+}
+
+spec fn loaded_book_has(listing_id: Str) -> Bool {
+  last load() returned saved and saved.council_listing(listing_id) is not none
 }
 
 // Removes notices that someone has seen. It changes no listing.

@@ -232,6 +232,20 @@ test "the agency can take the council's side of a conflict" {
   expect load().listing("mill")?.price == 380
 }
 
+test "dropping an edit leaves the other edits and the conflict" {
+  set_up_clash()
+  Council.publish("quay", :listed(Offer { address: "2 Quay Street", price: 700 }), minute(1))
+  notices = sync().notices
+  edit_listing("mill", :address("The Old Mill"), minute(4))
+  edit_listing("quay", :price(720), minute(4))
+
+  drop_edit("mill", :price)
+  book = load()
+  expect book.listing("mill") == Listing { address: "The Old Mill", price: 380, status: :for_sale }
+  expect book.listing("quay")?.price == 720
+  expect notices.size == 1 and book.notices == notices
+}
+
 test "an edit of an unknown listing saves nothing" {
   expect edit_listing("barn", :price(1), minute(1)) fails UnknownListing { .. }
   expect drop_edit("barn", :price) fails UnknownListing { .. }

@@ -130,11 +130,23 @@ pub fn Entry.listing(self) -> Listing {
 
 // The new edit takes the place of any earlier one of the same field.
 pub fn Entry.add_edit(edit self, local: Edit) {
+  claim @council == old @council
+  claim every other: Edit {
+    @edits.has(other)
+      == (other == local
+        or ((old @edits).has(other) and other.value.field() != local.value.field()))
+  }
+
   @drop_edit(local.value.field())
   @edits.push(local)
 }
 
 pub fn Entry.drop_edit(edit self, field: Field) {
+  claim @council == old @council
+  claim every local: Edit {
+    @edits.has(local) == ((old @edits).has(local) and local.value.field() != field)
+  }
+
   @edits.retain(local => local.value.field() != field)
 }
 
