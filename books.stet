@@ -44,11 +44,22 @@ pub fn Book.new() -> Book {
 }
 
 // Returns the ids in the order that the council first listed them.
-pub fn Book.listing_ids(self) -> List<Text> { @entries.keys() }
+pub fn Book.listing_ids(self) -> List<Text> {
+  claim every listing_id: Text {
+    result.has(listing_id) == (@council_listing(listing_id) is not none)
+  }
+
+  @entries.keys()
+}
 
 // Returns the listing with the agency's edits on top.
 pub fn Book.listing(self, listing_id: Str) -> Listing? {
   claim every local in @edits(listing_id) { result is some(shown) and shown.has(local.value) }
+  claim (result is none) == (@council_listing(listing_id) is none)
+  claim every field: Field {
+    @edits(listing_id).any(local => local.value.field() == field)
+      or result?.get(field) == @council_listing(listing_id)?.get(field)
+  }
 
   (try @entries.get(listing_id)).listing()
 }
@@ -208,9 +219,7 @@ spec fn is_listed(listing_id: Str, earlier: Book, records: [Record]) -> Bool {
   }
 }
 
-spec fn Book.has_edit(self, listing_id: Str, local: Edit) -> Bool {
-  @entries.get(listing_id) is some(entry) and entry.edits.has(local)
-}
+spec fn Book.has_edit(self, listing_id: Str, local: Edit) -> Bool { @edits(listing_id).has(local) }
 
 spec fn Book.reports(self, record: Record, local: Edit) -> Bool {
   any notice in @notices {

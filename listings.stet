@@ -109,6 +109,36 @@ pub table new_value(change: Change, field: Field) -> Value? {
   _                | _        => none
 }
 
+// The council's version of a listing after a change. It's none until the listing has been listed.
+pub spec fn changed(listing: Listing?, change: Change) -> Listing? {
+  match change {
+    :listed(offer) => Listing { address: offer.address, price: offer.price, status: :for_sale }
+    :repriced(price) => Listing { ..try listing, price }
+    :withdrawn => Listing { ..try listing, status: :withdrawn }
+    :sold(price) => Listing { ..try listing, status: :sold(price) }
+  }
+}
+
+// The claims use the same helpers as the code, so these two pin the helpers down.
+pub proof fn helpers_read_the_right_field(listing: Listing, value: Value, field: Field) {
+  claim listing.has(value) == match value {
+    :address(address) => listing.address == address
+    :price(price) => listing.price == price
+    :status(status) => listing.status == status
+  }
+
+  claim listing.get(field).field() == field and listing.has(listing.get(field))
+  claim value.field() == match value {
+    :address(_) => :address
+    :price(_) => :price
+    :status(_) => :status
+  }
+}
+
+pub proof fn new_value_is_what_a_change_sets(listing: Listing, change: Change, field: Field) {
+  claim changed(listing, change)?.get(field) == (new_value(change, field) else listing.get(field))
+}
+
 pub fn Entry.new(offer: Offer) -> Entry {
   Entry {
     council: Listing { address: offer.address, price: offer.price, status: :for_sale },
@@ -152,6 +182,7 @@ pub fn Entry.drop_edit(edit self, field: Field) {
 
 // Applies a record to the council's version, and returns its conflicts with the edits.
 pub fn Entry.apply(edit self, record: Record) -> List<Conflict> {
+  claim changed(old @council, record.change) == @council
   claim every field: Field {
     @council.get(field) == (new_value(record.change, field) else (old @council).get(field))
   }
