@@ -2,7 +2,7 @@
 // saved without the other.
 
 import json { Json }
-import ./listings { Conflict, Edit, Entry, Field, Listing, new_value }
+import ./listings { Conflict, Edit, Entry, Field, Listing, changed, is_overruled_by, new_value }
 import ./records { Checkpoint, Record, is_undisputed, runs_on, unbroken_run }
 
 // Something that a person at the agency should look at.
@@ -153,6 +153,7 @@ internal fn Book.apply(edit self, received: [Record]) -> List<Record> {
   claim every notice in old @notices { @notices.has(notice) }
   claim @shows_all(old self, result)
   claim @respects_edits(old self, result)
+  claim @has_exact_listings(old self, result)
 
   spec start = self
   run = unbroken_run(received, @checkpoint)
@@ -165,11 +166,35 @@ internal fn Book.apply(edit self, received: [Record]) -> List<Record> {
 
     invariant @shows_all(start, run[..at])
     invariant @respects_edits(start, run[..at])
+    invariant @has_exact_listings(start, run[..at])
 
     @apply_next(record)
   }
 
   run
+}
+
+// Whether this book has the listings and the edits that `records` leave of those in `earlier`, and
+// no others.
+internal spec fn Book.has_exact_listings(self, earlier: Book, records: [Record]) -> Bool {
+  every listing_id: Text {
+    @council_listing(listing_id) == earlier.council_listing_after(listing_id, records)
+      and every local: Edit {
+        @has_edit(listing_id, local) == earlier.has_edit_after(listing_id, local, records)
+      }
+  }
+}
+
+spec fn Book.council_listing_after(self, listing_id: Str, records: [Record]) -> Listing? {
+  record = records.last() else return @council_listing(listing_id)
+  listing = @council_listing_after(listing_id, records[..records.size - 1])
+  if record.listing_id == listing_id { changed(listing, record.change) } else { listing }
+}
+
+spec fn Book.has_edit_after(self, listing_id: Str, local: Edit, records: [Record]) -> Bool {
+  @has_edit(listing_id, local) and not any record in records {
+    record.listing_id == listing_id and is_overruled_by(local, record)
+  }
 }
 
 // Whether each value that `records` set is in the council's version of its listing, unless a later
@@ -230,6 +255,7 @@ spec fn Book.reports(self, record: Record, local: Edit) -> Bool {
 fn Book.apply_next(edit self, record: Record) {
   proved require record.sequence == @checkpoint + 1
   claim @respects_edits(old self, [record])
+  claim @has_exact_listings(old self, [record])
   claim every notice in old @notices { @notices.has(notice) }
   claim every listing_id, entry in @entries {
     every local in entry.edits { (old self).has_edit(listing_id, local) }

@@ -40,6 +40,15 @@ test "a record after a gap waits until the gap is filled" {
   expect book == book_after(records)
 }
 
+test "a listing far beyond a gap waits too" {
+  far = change_of(each(6, 1000, Int.max_value()), "barn", :listed(Offer {
+    address: "3 Farm Road",
+    price: 90,
+  }))
+
+  expect book_after(history() + [far]) == book_after(history())
+}
+
 test "a repeat doesn't undo a later record or raise a conflict" {
   var book = book_after(history())
   book.add_edit("mill", Edit { value: :price(500), at: minute(each(1, 9)) })

@@ -121,6 +121,8 @@ spec fn Batch.follows(self, saved: Book) -> Bool {
     and @book.revision == saved.revision
     and @book.shows_all(saved, @report.applied)
     and @book.respects_edits(saved, @report.applied)
+    and @book.has_exact_listings(saved, @report.applied)
+    and (if @report.applied.is_empty() { identical(@book, saved) })
 }
 
 // Saves the listings, the notices and the checkpoint in one write. It fails with `busy` if anything

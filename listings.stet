@@ -119,6 +119,13 @@ pub spec fn changed(listing: Listing?, change: Change) -> Listing? {
   }
 }
 
+// Whether a record on the edit's listing is newer than the edit, and gives its field another value.
+pub spec fn is_overruled_by(local: Edit, record: Record) -> Bool {
+  record.at > local.at
+    and new_value(record.change, local.value.field()) is some(value)
+    and value != local.value
+}
+
 // The claims use the same helpers as the code, so these two pin the helpers down.
 pub proof fn helpers_read_the_right_field(listing: Listing, value: Value, field: Field) {
   claim listing.has(value) == match value {
@@ -185,6 +192,10 @@ pub fn Entry.apply(edit self, record: Record) -> List<Conflict> {
   claim changed(old @council, record.change) == @council
   claim every field: Field {
     @council.get(field) == (new_value(record.change, field) else (old @council).get(field))
+  }
+
+  claim every local: Edit {
+    @edits.has(local) == ((old @edits).has(local) and not is_overruled_by(local, record))
   }
 
   // An edit that isn't older than the record stays, and is reported unless they say the same thing.
