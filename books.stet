@@ -1,6 +1,8 @@
 // The agency's local copy. The listings and the checkpoint are one value, so that neither can be
 // saved without the other.
 
+part proofs/books
+
 import json { Json }
 import ./listings { Conflict, Edit, Entry, Field, Listing, changed, is_overruled_by, new_value }
 import ./records { Checkpoint, Record, is_undisputed, runs_on, unbroken_run }
@@ -154,6 +156,8 @@ internal fn Book.apply(edit self, received: [Record]) -> List<Record> {
   claim @shows_all(old self, result)
   claim @respects_edits(old self, result)
   claim @has_exact_listings(old self, result)
+  claim @has_exact_notices(old self, result)
+  claim @loses_no_edit_silently(old self, result)
 
   spec start = self
   run = unbroken_run(received, @checkpoint)
@@ -167,10 +171,12 @@ internal fn Book.apply(edit self, received: [Record]) -> List<Record> {
     invariant @shows_all(start, run[..at])
     invariant @respects_edits(start, run[..at])
     invariant @has_exact_listings(start, run[..at])
+    invariant @has_exact_notices(start, run[..at])
 
     @apply_next(record)
   }
 
+  proof exact_book_loses_no_edit(self, start, run)
   run
 }
 
@@ -194,6 +200,41 @@ spec fn Book.council_listing_after(self, listing_id: Str, records: [Record]) -> 
 spec fn Book.has_edit_after(self, listing_id: Str, local: Edit, records: [Record]) -> Bool {
   @has_edit(listing_id, local) and not any record in records {
     record.listing_id == listing_id and is_overruled_by(local, record)
+  }
+}
+
+// Whether this book has all the notices in `earlier`, followed by just those that `records` raise.
+internal spec fn Book.has_exact_notices(self, earlier: Book, records: [Record]) -> Bool {
+  earlier.notices.is_prefix_of(@notices) and every notice: Notice {
+    @notices[earlier.notices.size..].has(notice)
+      == any i in 0..records.size { earlier.raises(notice, records[i], records[..i]) }
+  }
+}
+
+// Whether `record` raises this notice, once the records `ahead` of it have been applied.
+spec fn Book.raises(self, notice: Notice, record: Record, ahead: [Record]) -> Bool {
+  council = @council_listing_after(record.listing_id, ahead)
+  match notice {
+    :unknown_listing(stray) =>
+      stray == record and council is none and record.change is not :listed(_)
+    :conflict(conflict) => conflict.record == record
+      and @has_edit_after(record.listing_id, conflict.local, ahead)
+      and council is some(listing)
+      and conflict.is_due(listing)
+  }
+}
+
+// Whether each edit in `earlier` is still here, or is reported as replaced by one of `records`, or
+// was the council's own value at some point in the batch.
+internal spec fn Book.loses_no_edit_silently(self, earlier: Book, records: [Record]) -> Bool {
+  every listing_id, entry in earlier.entries {
+    every local in entry.edits {
+      @has_edit(listing_id, local) or entry.council.has(local.value) or any record in records {
+        record.listing_id == listing_id
+          and (@notices.has(:conflict(Conflict { record, local, outcome: :edit_replaced }))
+            or new_value(record.change, local.value.field()) == local.value)
+      }
+    }
   }
 }
 
@@ -256,6 +297,7 @@ fn Book.apply_next(edit self, record: Record) {
   proved require record.sequence == @checkpoint + 1
   claim @respects_edits(old self, [record])
   claim @has_exact_listings(old self, [record])
+  claim @has_exact_notices(old self, [record])
   claim every notice in old @notices { @notices.has(notice) }
   claim every listing_id, entry in @entries {
     every local in entry.edits { (old self).has_edit(listing_id, local) }

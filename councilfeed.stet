@@ -122,6 +122,8 @@ spec fn Batch.follows(self, saved: Book) -> Bool {
     and @book.shows_all(saved, @report.applied)
     and @book.respects_edits(saved, @report.applied)
     and @book.has_exact_listings(saved, @report.applied)
+    and @book.has_exact_notices(saved, @report.applied)
+    and @book.loses_no_edit_silently(saved, @report.applied)
     and (if @report.applied.is_empty() { identical(@book, saved) })
 }
 

@@ -212,6 +212,23 @@ test "a newer edit is kept, and reported until the conflict is dismissed" {
   expect load().checkpoint == 2 and load().listing("mill")?.price == 420
 }
 
+test "an edit that gave way is reported in the saved book, after the earlier notices" {
+  set_up_clash()
+  earlier = sync().notices
+  Council.publish("mill", :repriced(370), minute(4))
+  Council.publish("mill", :repriced(360), minute(5))
+  report = sync()
+
+  replaced = Conflict {
+    record: Record { sequence: 3, listing_id: "mill", at: minute(4), change: :repriced(370) },
+    local: Edit { value: :price(420), at: minute(3) },
+    outcome: :edit_replaced,
+  }
+
+  expect earlier.size == 1 and report.notices == earlier + [Notice.conflict(replaced)]
+  expect load().notices == report.notices and load().listing("mill")?.price == 360
+}
+
 test "dismissing what was seen keeps a conflict that came later" {
   set_up_clash()
   seen = sync().notices

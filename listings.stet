@@ -126,6 +126,17 @@ pub spec fn is_overruled_by(local: Edit, record: Record) -> Bool {
     and value != local.value
 }
 
+// Whether this conflict is to be reported, with this outcome, when its record meets its edit.
+// `council` is the council's version before the record.
+pub spec fn Conflict.is_due(self, council: Listing) -> Bool {
+  incoming = new_value(@record.change, @local.value.field())
+  match @outcome {
+    :edit_kept => @record.at <= @local.at and incoming is some(value) and value != @local.value
+    :both_apply => @record.at <= @local.at and incoming is none
+    :edit_replaced => is_overruled_by(@local, @record) and not council.has(@local.value)
+  }
+}
+
 // The claims use the same helpers as the code, so these two pin the helpers down.
 pub proof fn helpers_read_the_right_field(listing: Listing, value: Value, field: Field) {
   claim listing.has(value) == match value {
@@ -196,6 +207,13 @@ pub fn Entry.apply(edit self, record: Record) -> List<Conflict> {
 
   claim every local: Edit {
     @edits.has(local) == ((old @edits).has(local) and not is_overruled_by(local, record))
+  }
+
+  claim every conflict: Conflict {
+    result.has(conflict)
+      == (conflict.record == record
+        and (old @edits).has(conflict.local)
+        and conflict.is_due(old @council))
   }
 
   // An edit that isn't older than the record stays, and is reported unless they say the same thing.
