@@ -143,6 +143,7 @@ internal fn Book.apply(edit self, received: [Record]) -> List<Record> {
     if record.sequence == @checkpoint + 1 { not is_undisputed(record, received) }
   }
 
+  claim if runs_on(received, old @checkpoint) { result == received }
   claim every number in old @checkpoint + 1..=@checkpoint {
     received.any(record => record.sequence == number)
   }
@@ -180,9 +181,20 @@ internal fn Book.apply(edit self, received: [Record]) -> List<Record> {
   run
 }
 
+// Whether this is `earlier` with all of `records` applied, and nothing else.
+internal spec fn Book.follows_records(self, earlier: Book, records: [Record]) -> Bool {
+  runs_on(records, earlier.checkpoint)
+    and @checkpoint == earlier.checkpoint + records.size
+    and @has_exact_listings(earlier, records)
+    and @has_exact_notices(earlier, records)
+    and @shows_all(earlier, records)
+    and @respects_edits(earlier, records)
+    and @loses_no_edit_silently(earlier, records)
+}
+
 // Whether this book has the listings and the edits that `records` leave of those in `earlier`, and
 // no others.
-internal spec fn Book.has_exact_listings(self, earlier: Book, records: [Record]) -> Bool {
+spec fn Book.has_exact_listings(self, earlier: Book, records: [Record]) -> Bool {
   every listing_id: Text {
     @council_listing(listing_id) == earlier.council_listing_after(listing_id, records)
       and every local: Edit {
@@ -204,7 +216,7 @@ spec fn Book.has_edit_after(self, listing_id: Str, local: Edit, records: [Record
 }
 
 // Whether this book has all the notices in `earlier`, followed by just those that `records` raise.
-internal spec fn Book.has_exact_notices(self, earlier: Book, records: [Record]) -> Bool {
+spec fn Book.has_exact_notices(self, earlier: Book, records: [Record]) -> Bool {
   earlier.notices.is_prefix_of(@notices) and every notice: Notice {
     @notices[earlier.notices.size..].has(notice)
       == any i in 0..records.size { earlier.raises(notice, records[i], records[..i]) }
@@ -226,7 +238,7 @@ spec fn Book.raises(self, notice: Notice, record: Record, ahead: [Record]) -> Bo
 
 // Whether each edit in `earlier` is still here, or is reported as replaced by one of `records`, or
 // was the council's own value at some point in the batch.
-internal spec fn Book.loses_no_edit_silently(self, earlier: Book, records: [Record]) -> Bool {
+spec fn Book.loses_no_edit_silently(self, earlier: Book, records: [Record]) -> Bool {
   every listing_id, entry in earlier.entries {
     every local in entry.edits {
       @has_edit(listing_id, local) or entry.council.has(local.value) or any record in records {
@@ -240,7 +252,7 @@ internal spec fn Book.loses_no_edit_silently(self, earlier: Book, records: [Reco
 
 // Whether each value that `records` set is in the council's version of its listing, unless a later
 // record set that field again, or the listing had never been listed and that was reported.
-internal spec fn Book.shows_all(self, earlier: Book, records: [Record]) -> Bool {
+spec fn Book.shows_all(self, earlier: Book, records: [Record]) -> Bool {
   every i in 0..records.size {
     every field: Field {
       if new_value(records[i].change, field) is some(value) {
@@ -258,7 +270,7 @@ internal spec fn Book.shows_all(self, earlier: Book, records: [Record]) -> Bool 
 
 // Whether each edit in `earlier` is either still here, with a conflict for each of `records` that's
 // no newer and doesn't say the same, or has given way to a newer record that disagrees with it.
-internal spec fn Book.respects_edits(self, earlier: Book, records: [Record]) -> Bool {
+spec fn Book.respects_edits(self, earlier: Book, records: [Record]) -> Bool {
   every listing_id, entry in earlier.entries {
     every local in entry.edits {
       if @has_edit(listing_id, local) {

@@ -83,23 +83,64 @@ Stop is Shown {
 // `notices` has all that haven't been dismissed, including those of earlier batches.
 pub data Report { applied: List<Record>, checkpoint: Checkpoint, notices: List<Notice>, stop: Stop }
 
+spec fn Report.describes(self, book: Book) -> Bool {
+  @checkpoint == book.checkpoint and @notices == book.notices
+}
+
 // Records that have been applied to a copy of the saved book. Nothing is saved until the batch is
 // committed, and it has to be either committed or canceled.
 pub unique type Batch { pub readonly book: Book, pub readonly report: Report } must finish
-  claim @report.checkpoint == @book.checkpoint and @report.notices == @book.notices
+  claim @report.describes(@book)
 
 // Pulls a batch and commits it. A gap or an outage isn't a failure: what came before it is saved,
 // and the report says why it stopped.
-pub fn sync() -> Report fails StoreError uses Council, Store { pull().commit() }
+pub fn sync() -> Report fails StoreError uses Council, Store {
+  // It only ever saves the book that it last loaded, with all that it downloaded applied.
+  claim Store.save.calls.size <= 1
+  claim before Store.save(next) {
+    last load() returned saved
+      and last download(_) returned downloaded
+      and next.revision == saved.revision + 1
+      and next.follows_records(saved, downloaded.0)
+  }
+
+  claim if succeeds {
+    last download(_) returned downloaded and downloaded == (result.applied, result.stop)
+  }
+
+  claim if succeeds { all_came_from_council(result.applied) }
+
+  // A report never tells of a checkpoint or a notice that isn't saved.
+  claim if succeeds {
+    if result.applied.is_empty() {
+      Store.save never called and last load() returned saved and result.describes(saved)
+    } else {
+      any Store.save(next) returned :saved { result.describes(next) }
+    }
+  }
+
+  claim fails == (pull failed _ or save failed _)
+
+  pull().commit()
+}
 
 // Downloads the records after the saved checkpoint, and applies them to a copy of the book.
 pub fn pull() -> Batch fails StoreError uses Council, Store {
   claim Store.save never called
   claim if succeeds { last load() returned saved and result.follows(saved) }
+  claim if succeeds { all_came_from_council(result.report.applied) }
+
+  // Nothing that was downloaded is left out.
   claim if succeeds {
-    every record in result.report.applied {
-      any Council.records_after(_) returned answer { vouches_for(answer, record) }
-    }
+    last download(_) returned downloaded
+      and downloaded == (result.report.applied, result.report.stop)
+  }
+
+  // It only fails if the book can't be read, or if someone else moved the checkpoint meanwhile.
+  claim if fails {
+    load failed _
+      or (last load() returned saved
+        and any download(start) returned _ { start != saved.checkpoint })
   }
 
   checkpoint = load().checkpoint
@@ -116,14 +157,8 @@ pub fn pull() -> Batch fails StoreError uses Council, Store {
 
 // Whether this batch's book is `saved` with the batch's records applied.
 spec fn Batch.follows(self, saved: Book) -> Bool {
-  runs_on(@report.applied, saved.checkpoint)
-    and @book.checkpoint == saved.checkpoint + @report.applied.size
-    and @book.revision == saved.revision
-    and @book.shows_all(saved, @report.applied)
-    and @book.respects_edits(saved, @report.applied)
-    and @book.has_exact_listings(saved, @report.applied)
-    and @book.has_exact_notices(saved, @report.applied)
-    and @book.loses_no_edit_silently(saved, @report.applied)
+  @book.revision == saved.revision
+    and @book.follows_records(saved, @report.applied)
     and (if @report.applied.is_empty() { identical(@book, saved) })
 }
 
@@ -133,6 +168,7 @@ pub fn Batch.commit(take self) -> Report fails StoreError uses Store {
   claim Store.save.calls.size == if old @report.applied.is_empty() { 0 } else { 1 }
   claim before Store.save(saved) { saved.is_next_revision_of(old @book) }
   claim succeeds == (old @report.applied.is_empty() or Store.save returned :saved)
+  claim if succeeds { result == old @report }
 
   Batch { book, report } = take self
   if not report.applied.is_empty() { save(book) }
@@ -229,9 +265,7 @@ fn save(take book: Book) fails StoreError uses Store {
 // Reads pages until it has caught up, or a page brings nothing that can be applied.
 fn download(checkpoint: Checkpoint) -> (List<Record>, Stop) uses Council {
   claim runs_on(result.0, checkpoint)
-  claim every record in result.0 {
-    any Council.records_after(_) returned answer { vouches_for(answer, record) }
-  }
+  claim all_came_from_council(result.0)
 
   // The first page sets the goal, so that a busy feed can't keep a pull going for ever.
   var run = List<Record>(), goal: Checkpoint? = none
@@ -252,6 +286,12 @@ fn download(checkpoint: Checkpoint) -> (List<Record>, Stop) uses Council {
 
     run.append(more)
     if checkpoint + run.size >= latest { return (run, :caught_up) }
+  }
+}
+
+spec fn all_came_from_council(run: [Record]) -> Bool {
+  every record in run {
+    any Council.records_after(_) returned answer { vouches_for(answer, record) }
   }
 }
 

@@ -122,6 +122,17 @@ test "a sync goes on from the saved checkpoint" {
   expect load().listing("mill")?.price == 380
 }
 
+test "a sync saves what it reports, whatever the size of the batch" {
+  publish_mill()
+  _ = sync()
+  size = each(0..=250)
+  publish_withdrawals(size)
+
+  report = sync()
+  expect report.applied.size == size and report.checkpoint == 1 + size
+  expect load().checkpoint == report.checkpoint
+}
+
 test "a sync saves what came before a gap, and the rest once it's filled" {
   publish_mill()
   Council.publish("mill", :repriced(380), minute(2))

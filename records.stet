@@ -55,6 +55,8 @@ pub fn unbroken_run(received: [Record], checkpoint: Checkpoint) -> List<Record> 
     if record.sequence == checkpoint + result.size + 1 { not is_undisputed(record, received) }
   }
 
+  claim if runs_on(received, checkpoint) { result == received }
+
   var by_number = Map<Int, Record>(), disputed = Set<Int>()
   for at, record in received {
     invariant every number, first in by_number { first.sequence == number and received.has(first) }
@@ -81,6 +83,14 @@ pub fn unbroken_run(received: [Record], checkpoint: Checkpoint) -> List<Record> 
     record = by_number.get(last + 1) else break
     if disputed.has(last + 1) { break }
     run.push(record)
+  }
+
+  prove if runs_on(received, checkpoint) { run == received } by {
+    prove if run.size < received.size { is_undisputed(received[run.size], received) }
+    prove run.size >= received.size
+    prove if run.size > 0 { received.has(run[run.size - 1]) }
+    prove run.size == received.size
+    prove every i in 0..run.size { is_undisputed(run[i], received) and run[i] == received[i] }
   }
 
   run
