@@ -87,6 +87,10 @@ spec fn Report.describes(self, book: Book) -> Bool {
   @checkpoint == book.checkpoint and @notices == book.notices
 }
 
+spec fn Report.has_right_stop(self) -> Bool {
+  had_to_stop(@checkpoint - @applied.size, @checkpoint, @stop)
+}
+
 // Records that have been applied to a copy of the saved book. Nothing is saved until the batch is
 // committed, and it has to be either committed or canceled.
 pub unique type Batch { pub readonly book: Book, pub readonly report: Report } must finish
@@ -109,6 +113,7 @@ pub fn sync() -> Report fails StoreError uses Council, Store {
   }
 
   claim if succeeds { all_came_from_council(result.applied) }
+  claim if succeeds { result.has_right_stop() }
 
   // A report never tells of a checkpoint or a notice that isn't saved.
   claim if succeeds {
@@ -129,6 +134,7 @@ pub fn pull() -> Batch fails StoreError uses Council, Store {
   claim Store.save never called
   claim if succeeds { last load() returned saved and result.follows(saved) }
   claim if succeeds { all_came_from_council(result.report.applied) }
+  claim if succeeds { result.report.has_right_stop() }
 
   // Nothing that was downloaded is left out.
   claim if succeeds {
@@ -266,10 +272,21 @@ fn save(take book: Book) fails StoreError uses Store {
 fn download(checkpoint: Checkpoint) -> (List<Record>, Stop) uses Council {
   claim runs_on(result.0, checkpoint)
   claim all_came_from_council(result.0)
+  claim had_to_stop(checkpoint, checkpoint + result.0.size, result.1)
 
   // The first page sets the goal, so that a busy feed can't keep a pull going for ever.
   var run = List<Record>(), goal: Checkpoint? = none
   loop {
+    invariant if goal is some(latest) {
+      not run.is_empty()
+        and checkpoint + run.size < latest
+        and any Council.records_after(asked) returned answer {
+          asked == checkpoint and answer is :page(page) and page.ends_at(latest)
+        }
+    } else {
+      run.is_empty()
+    }
+
     reached = checkpoint + run.size
     page = match Council.records_after(reached) {
       :page(page) => page
@@ -299,8 +316,45 @@ spec fn vouches_for(answer: Council.records_after, record: Record) -> Bool {
   answer is :page(page) and is_undisputed(record, page.records)
 }
 
+// Whether the council's answers bear out `stop`, for a download that went from the checkpoint
+// `start` to the record `reached`. The first page is the one that was asked for after `start`.
+spec fn had_to_stop(start: Int, reached: Int, stop: Stop) -> Bool {
+  last Council.records_after(asked) returned answer
+    and (stop is :caught_up or (asked == reached and explains(answer, reached + 1, stop)))
+    and (stop is :outage(_)
+      or any Council.records_after(first_asked) returned first {
+        first_asked == start and first is :page(page) and match stop {
+          :caught_up => page.gets_to(start) and not page.gets_to(reached + 1)
+          :council_behind(latest) => page.ends_at(latest) and latest < start
+          :gap(_) | :disputed(_) | :outage(_) => page.gets_to(reached + 1)
+        }
+      })
+}
+
+// Whether this answer to a request for the record `next` is a reason to stop.
+spec fn explains(answer: Council.records_after, next: Int, stop: Stop) -> Bool {
+  :page(page) = answer else return stop is :outage(_)
+  match stop {
+    :gap(number) => number == next and every record in page.records { record.sequence != next }
+    :disputed(number) => number == next and any a in page.records {
+      any b in page.records { a.sequence == next and b.sequence == next and a != b }
+    }
+    :council_behind(latest) => page.ends_at(latest)
+    :caught_up | :outage(_) => false
+  }
+}
+
+// Whether the page shows that the council has given out this number.
+spec fn Page.gets_to(self, number: Int) -> Bool {
+  @latest >= number or any record in @records { record.sequence >= number }
+}
+
+spec fn Page.ends_at(self, number: Int) -> Bool { @gets_to(number) and not @gets_to(number + 1) }
+
 // A page's records may be more recent than its `latest`.
 fn Page.highest_number(self) -> Checkpoint {
+  claim @ends_at(result)
+
   var highest = @latest
   for record in @records { highest = max(highest, record.sequence) }
   highest

@@ -79,6 +79,20 @@ test "a call that times out is an outage" {
   expect_download(0, [], :outage("the call timed out"))
 }
 
+test "a call that's canceled or breaks is an outage too" {
+  Council.records_after.answer_next(:canceled)
+  expect_download(0, [], :outage("the call was canceled"))
+
+  Council.records_after.answer_next(:malformed)
+  expect_download(0, [], :outage("the call broke"))
+}
+
+test "a later page can't take back what the first one promised" {
+  Council.records_after.answer_next(:page(Page { latest: 3, records: [withdrawal(1)] }))
+  Council.records_after.answer_next(:page(Page { latest: each(0, 1), records: [] }))
+  expect_download(0, [1], :gap(2))
+}
+
 test "a feed that ends before the checkpoint isn't taken for being up to date" {
   publish_withdrawals(2)
   expect_download(5, [], :council_behind(2))
