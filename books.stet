@@ -45,6 +45,10 @@ pub fn Book.new() -> Book {
   Book { revision: 0, checkpoint: 0, notices: [], entries: Map() }
 }
 
+internal spec fn Book.is_blank(self) -> Bool {
+  @revision == 0 and @checkpoint == 0 and @notices.is_empty() and @entries.is_empty()
+}
+
 // Returns the ids in the order that the council first listed them.
 pub fn Book.listing_ids(self) -> List<Text> {
   claim every listing_id: Text {

@@ -246,6 +246,14 @@ pub fn dismiss(notices: [Notice]) fails StoreError uses Store {
 
 // Returns the saved book, or an empty one if there's none yet.
 pub fn load() -> Book fails StoreError uses Store {
+  // A store that can't be read is never taken for an empty one.
+  claim Store.load.calls.size == 1
+  claim last Store.load() returned answer and match answer {
+    :found(book) => succeeds and identical(result, book)
+    :empty => succeeds and result.is_blank()
+    else => fails :not_loaded(_)
+  }
+
   match Store.load() {
     :found(book) => book
     :empty => Book.new()
@@ -256,7 +264,19 @@ pub fn load() -> Book fails StoreError uses Store {
   }
 }
 
+// Each call that saves has claims on what it saves. A new one needs its own before it's listed
+// here.
+claim never uses Store.save except [save]
+claim never uses save except [Batch.commit, edit_listing, drop_edit, dismiss]
+
 fn save(take book: Book) fails StoreError uses Store {
+  // A save that may have happened is never reported as `busy`, which says that it didn't.
+  claim last Store.save(_) returned answer and match answer {
+    :saved => succeeds
+    :busy => fails :busy
+    else => fails :not_confirmed(_)
+  }
+
   book.advance_revision()
   match Store.save(book) {
     :saved => {}
