@@ -16,6 +16,16 @@ pub type FolderStore { pub folder: grants.Writable }
 
 pub FolderStore is Store {
   fn load(self) -> Store.load uses files.read, files {
+    claim never uses files except [files.read, grants.Writable.sync_parent]
+    claim (result is :empty) == last FolderStore.read(_) returned none
+    claim if result is :found(book) {
+      grants.Writable.sync_parent(_, book_file) returned _
+        and last FolderStore.read(_) returned some(saved)
+        and every written: Book {
+          if json.spells(saved, written) { book == written }
+        }
+    }
+
     contents = @read() catch e { return :failed(e.unquoted()) }
     saved = contents else return :empty
 
@@ -26,6 +36,26 @@ pub FolderStore is Store {
   }
 
   fn save(self, book: Book) -> Store.save uses files {
+    // The file is only replaced by the next revision, and the revision is read under the lock.
+    claim before FolderStore.saved_revision(_) { last grants.File.lock(_, :exclusive) returned _ }
+    claim before grants.Writable.save(_, name, contents) {
+      name == book_file
+        and json.spells(contents, book)
+        and last FolderStore.saved_revision(_) returned revision
+        and revision == book.revision - 1
+    }
+
+    claim never uses files except [
+      files.read,
+      grants.Writable.make_folders,
+      grants.Writable.with_open,
+      grants.File.lock,
+      grants.Writable.save,
+    ]
+
+    claim if result is :saved { grants.Writable.save returned _ }
+    claim if result is :busy { grants.Writable.save never called }
+
     @save_with_lock(book) catch e {
       match e {
         io.Error(failure) => :failed(failure.unquoted())
@@ -55,10 +85,26 @@ fn FolderStore.saved_revision(self) -> Int {
 
 // Returns none if nothing has been saved yet.
 fn FolderStore.read(self) -> List<u8>? {
+  claim if succeeds {
+    match result {
+      some(contents) => any grants.Readable.read(_, name, _) returned found {
+        name == book_file and found == contents
+      }
+      none => any grants.Readable.read(_, name, _) failed problem {
+        name == book_file and problem.reason is :missing
+      }
+    }
+  }
+
   @folder.readable.read(book_file) catch io.Error { reason: :missing, .. } { none }
 }
 
 fn describe_damage(damage: json.Error) -> Text { "{book_file} isn't a valid book: {damage}" }
 
 // Nothing is lost in the file, such as the part of a second that makes an edit the newer one.
-pub proof fn book_reads_back(book: Book) { claim json.try_decode<Book>(json.encode(book)) == book }
+pub proof fn book_reads_back(book: Book) {
+  claim json.try_decode<Book>(json.encode(book)) == book
+
+  // This is the reader that a load uses.
+  claim json.decode_saved<Book>(json.encode(book)) == book
+}

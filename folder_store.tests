@@ -48,6 +48,46 @@ test "a damaged file is neither read as empty nor overwritten" {
   expect Fs.files["agency/book.json"].utf8_lossy() == damaged
 }
 
+test "a file from a newer version isn't read, since a save would erase what it added" {
+  publish_house("mill")
+  _ = sync()
+  saved = Fs.files["agency/book.json"].utf8_lossy()
+  Fs.files["agency/book.json"] = saved.replace(`"edits"`, `"photos":[],"edits"`).into_bytes()
+  expect load() fails :not_loaded(_)
+}
+
+test "a file that may not be read isn't taken for a missing one" {
+  publish_house("mill")
+  _ = sync()
+  Fs.denied = ["agency/book.json"]
+  expect load() fails :not_loaded(_)
+}
+
+test "only the next revision is saved" {
+  publish_house("mill")
+  _ = sync()
+  first = load()
+  raise_price("mill", minute(2))
+  second = load()
+
+  with Store = new_store() { expect Store.save(each(Book.new(), first, second)) is :busy }
+
+  expect load() == second
+
+  // If the file is lost, a book that was made from it doesn't count as the first.
+  _ = Fs.files.swap_remove("agency/book.json")
+  with Store = new_store() { expect Store.save(second) is :busy }
+}
+
+test "a file that was damaged after the load isn't overwritten" {
+  publish_house("mill")
+  _ = sync()
+  book = load()
+  Fs.files["agency/book.json"] = []
+  with Store = new_store() { expect Store.save(book) is :failed(_) }
+  expect Fs.files["agency/book.json"].is_empty()
+}
+
 test "a full disk leaves the last book in place" {
   publish_house("mill")
   _ = sync()
