@@ -206,6 +206,26 @@ test "a save that fails leaves the checkpoint where it was" {
   expect sync().checkpoint == 1
 }
 
+test "a save that was made but not confirmed isn't applied twice" {
+  set_up_clash()
+  with Store = ForgetfulStore {} { expect sync() fails :not_confirmed(_) }
+
+  report = sync()
+  expect report.applied.is_empty() and report.checkpoint == 2 and report.notices.size == 1
+}
+
+// It saves the book, and then loses the answer.
+type ForgetfulStore {}
+
+ForgetfulStore is Store {
+  forward load
+
+  fn save(self, book: Book) -> Store.save {
+    _ = Store.save(book)
+    :failed("the connection was lost")
+  }
+}
+
 test "a store that can't be read isn't taken for an empty one" {
   publish_mill()
   Store.load.answer_next(each(:failed("damaged"), :timed_out, :canceled, :malformed))

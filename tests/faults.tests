@@ -85,3 +85,57 @@ test "an edit that was confirmed survives the syncs and edits around it" {
     if confirmed[task] { expect book.listing(id)?.price == 150 }
   }
 }
+
+// Returns the numbers of the records that the saved notices are about.
+fn noticed_records() -> List<Int> {
+  councilfeed.load().notices.map(notice => match notice {
+    :conflict(conflict) => Int(conflict.record.sequence)
+    :unknown_listing(record) => Int(record.sequence)
+  })
+}
+
+// Record 6 is older than the agency's edit, and record 7 replaces that edit.
+fn edit_before_two_changes() {
+  publish_houses()
+  _ = councilfeed.sync()
+  councilfeed.edit_listing("1", :price(150), minute(20))
+  Council.publish("1", :repriced(90), minute(10))
+  Council.publish("1", :repriced(80), minute(30))
+}
+
+test "whatever fails, each conflict is saved exactly once" {
+  edit_before_two_changes()
+  Council.page_size = 1
+  simulate(() => sim.with_crashes(() => {
+    _ = councilfeed.sync() catch _ {}
+  }))
+
+  expect councilfeed.sync().checkpoint == 7
+  expect noticed_records() == [6, 7] and councilfeed.load().listing("1")?.price == 80
+}
+
+test "dismissing during a sync or an edit loses neither an unseen conflict nor the edit" {
+  edit_before_two_changes()
+  Council.hold_back(7)
+  seen = councilfeed.sync().notices
+  Council.release(7)
+
+  confirmed = simulate(only: [], () => tasks.map_index(3, task => {
+    match task {
+      0 => councilfeed.dismiss(seen)
+      1 => councilfeed.edit_listing("2", :price(150), minute(20))
+      else => _ = councilfeed.sync()
+    } catch councilfeed.StoreError(:busy) {
+      return false
+    }
+
+    true
+  }))
+
+  expect confirmed.has(true)
+  expect (councilfeed.load().checkpoint == 7) == confirmed[2]
+  expect (councilfeed.load().listing("2")?.price == 150) == confirmed[1]
+
+  _ = councilfeed.sync()
+  expect noticed_records() == if confirmed[0] { [7] } else { [6, 7] }
+}
