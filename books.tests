@@ -91,3 +91,12 @@ test "only a listing that the council has listed can be edited" {
   expect book.drop_edit("barn", :price) fails UnknownListing { listing_id: "barn" }
   expect book == Book.new()
 }
+
+test "the ids stay in the order that the council first listed them" {
+  var book = book_after(history())
+  book.add_edit("mill", Edit { value: :price(500), at: minute(9) })
+  book.drop_edit("mill", :price)
+  offer = Offer { address: "3 Farm Road", price: 90 }
+  _ = book.apply([change_of(5, "barn", :listed(offer)), change_of(6, "mill", :listed(offer))])
+  expect book.listing_ids() == ["mill", "quay", "barn"]
+}

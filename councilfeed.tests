@@ -344,3 +344,21 @@ EditingCouncil is Council {
     Council.records_after(checkpoint)
   }
 }
+
+fn stop_wording(stop: Stop) -> Text { stop.text() }
+
+test stop_wording {
+  :caught_up           => "caught up"
+  :gap(3)              => "waiting for record 3"
+  :disputed(3)         => "the council sent two different records with the number 3"
+  :council_behind(2)   => "the council's feed only goes up to record 2"
+  :outage("it's down") => "no usable answer from the council: it's down"
+}
+
+fn failure_wording(failure: StoreError) -> Text { failure.text() }
+
+test failure_wording {
+  :busy                       => "someone else changed the listings at the same time, so nothing was saved"
+  :not_loaded("it's damaged") => "can't load the listings: it's damaged"
+  :not_confirmed("it's full") => "the listings may not have been saved: it's full"
+}

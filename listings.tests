@@ -86,3 +86,21 @@ test "a second edit of a field takes the place of the first" {
   entry.add_edit(Edit { value: :price(520), at: minute(12) })
   expect entry.edits == [Edit { value: :price(520), at: minute(12) }]
 }
+
+fn wording(value: Value, change: Change, outcome: Outcome) -> Text {
+  record = Record { sequence: 2, listing_id: "mill", at: minute(1), change }
+  Conflict { record, local: Edit { value, at: minute(1) }, outcome }.text()
+}
+
+test wording {
+  :price(500), :repriced(450), :edit_kept          => "conflict on mill: our price 500.00 was kept over record 2 (repriced to 450.00)"
+  :status(:for_sale), :withdrawn, :edit_replaced   => "conflict on mill: our status for sale gave way to record 2 (withdrawn)"
+  :status(:withdrawn), :sold(390), :edit_kept      => "conflict on mill: our status withdrawn was kept over record 2 (sold for 390.00)"
+  :status(:sold(410)), :repriced(450), :both_apply => "conflict on mill: our status sold for 410.00 was set without knowing of record 2 (repriced to 450.00)"
+}
+
+test "a conflict with a new listing names both addresses" {
+  change = Change.listed(Offer { address: "1 Mill Lane", price: 400 })
+  expect wording(:address("The Mill"), change, :edit_replaced)
+    == "conflict on mill: our address The Mill gave way to record 2 (1 Mill Lane listed at 400.00)"
+}

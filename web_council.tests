@@ -33,6 +33,12 @@ test "each kind of record is read from the council's JSON" {
   expect ask(web.reply(200, page_json)) == :page(Page { latest: 9, records })
 }
 
+test "a record's time is read to the microsecond" {
+  body = page_json.replace("10:00:00+01:00", each("09:00:00.000002Z", "09:00:00.000002100Z"))
+  at = time.parse("2027-01-04T09:00:00Z") else panic("that's a time")
+  expect ask(web.reply(200, body)) is :page(page) and page.records[0].at == at + 2us
+}
+
 test "an error isn't taken for an empty page" {
   expect ask(web.reply(each(401, 404, 503), page_json)) is :failed(_)
 }
@@ -46,6 +52,8 @@ test "a page that can't be read in full is refused" {
     page_json.replace(`"latest": 9,`, ""),
     page_json.replace("10:00:00+01:00", "10:00:00"),
     page_json.replace("]}", ""),
+    `{"latest": 9}`,
+    `{"latest": 9, "records": null}`,
     "",
   )
 
