@@ -63,6 +63,14 @@ test "a file that may not be read isn't taken for a missing one" {
   expect load() fails :not_loaded(_)
 }
 
+test "a book that can't be made durable isn't shown" {
+  publish_house("mill")
+  _ = sync()
+  Fs.failing_syncs = 1
+  expect load() fails :not_loaded(_)
+  expect load().checkpoint == 1
+}
+
 test "only the next revision is saved" {
   publish_house("mill")
   _ = sync()
