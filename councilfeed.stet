@@ -146,7 +146,7 @@ pub fn pull() -> Batch fails StoreError uses Council, Store {
   claim if fails {
     load failed _
       or (last load() returned saved
-        and any download(start) returned _ { start != saved.checkpoint })
+        and any load() returned first { first.checkpoint != saved.checkpoint })
   }
 
   checkpoint = load().checkpoint

@@ -36,7 +36,8 @@ pub FolderStore is Store {
   }
 
   fn save(self, book: Book) -> Store.save uses files {
-    // The file is only replaced by the next revision, and the revision is read under the lock.
+    // The file is only replaced by the next revision, which is tested after taking the lock.
+    claim grants.File.lock.calls.size <= 1
     claim before FolderStore.saved_revision(_) { last grants.File.lock(_, :exclusive) returned _ }
     claim before grants.Writable.save(_, name, contents) {
       name == book_file
@@ -79,6 +80,13 @@ fn FolderStore.save_with_lock(self, book: Book) -> Store.save {
 data Header is Json { revision: Int }
 
 fn FolderStore.saved_revision(self) -> Int {
+  claim if succeeds {
+    last FolderStore.read(_) returned contents and match contents {
+      some(saved) => json.decode<Header>(saved).revision == result
+      none => result == 0
+    }
+  }
+
   saved = @read() else return 0
   json.decode<Header>(saved).revision
 }

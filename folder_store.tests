@@ -87,6 +87,12 @@ test "only the next revision is saved" {
   with Store = new_store() { expect Store.save(second) is :busy }
 }
 
+test "the revision that a save tests is the one in the file" (book: Book) {
+  Fs.files["agency/book.json"] = json.encode(book).into_bytes()
+  expect new_store().saved_revision() == book.revision
+  expect load() == book
+}
+
 test "a file that was damaged after the load isn't overwritten" {
   publish_house("mill")
   _ = sync()
