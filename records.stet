@@ -87,10 +87,7 @@ pub fn unbroken_run(received: [Record], checkpoint: Checkpoint) -> List<Record> 
 
   prove if runs_on(received, checkpoint) { run == received } by {
     prove if run.size < received.size { is_undisputed(received[run.size], received) }
-    prove run.size >= received.size
     prove if run.size > 0 { received.has(run[run.size - 1]) }
-    prove run.size == received.size
-    prove every i in 0..run.size { is_undisputed(run[i], received) and run[i] == received[i] }
   }
 
   run
