@@ -104,6 +104,7 @@ pub fn sync() -> Report fails StoreError uses Council, Store {
   claim before Store.save(next) {
     last load() returned saved
       and last download(_) returned downloaded
+      and not downloaded.0.is_empty()
       and next.revision == saved.revision + 1
       and next.follows_records(saved, downloaded.0)
   }
@@ -125,6 +126,7 @@ pub fn sync() -> Report fails StoreError uses Council, Store {
   }
 
   claim fails == (pull failed _ or save failed _)
+  claim if fails :busy { changed_nothing() }
 
   pull().commit()
 }
@@ -175,6 +177,7 @@ pub fn Batch.commit(take self) -> Report fails StoreError uses Store {
   claim before Store.save(saved) { saved.is_next_revision_of(old @book) }
   claim succeeds == (old @report.applied.is_empty() or Store.save returned :saved)
   claim if succeeds { result == old @report }
+  claim if fails :busy { changed_nothing() }
 
   Batch { book, report } = take self
   if not report.applied.is_empty() { save(book) }
@@ -195,6 +198,7 @@ pub fn edit_listing(listing_id: Str, value: Value, at: Moment) fails StoreError 
 
   claim Store.save.calls.size == if loaded_book_has(listing_id) { 1 } else { 0 }
   claim succeeds == Store.save returned :saved
+  claim if fails :busy { changed_nothing() }
 
   var book = load()
   book.add_edit(listing_id, Edit { value, at })
@@ -211,6 +215,7 @@ pub fn drop_edit(listing_id: Str, field: Field) fails StoreError | UnknownListin
 
   claim Store.save.calls.size == if loaded_book_has(listing_id) { 1 } else { 0 }
   claim succeeds == Store.save returned :saved
+  claim if fails :busy { changed_nothing() }
 
   var book = load()
   book.drop_edit(listing_id, field)
@@ -237,6 +242,7 @@ pub fn dismiss(notices: [Notice]) fails StoreError uses Store {
 
   claim Store.save.calls.size == if notices.is_empty() or load failed _ { 0 } else { 1 }
   claim succeeds == (notices.is_empty() or Store.save returned :saved)
+  claim if fails :busy { changed_nothing() }
 
   if notices.is_empty() { return }
   var book = load()
@@ -262,6 +268,10 @@ pub fn load() -> Book fails StoreError uses Store {
     :canceled => fail :not_loaded("the call was canceled")
     :malformed => fail :not_loaded("the call broke")
   }
+}
+
+spec fn changed_nothing() -> Bool {
+  every Store.save(_) returned answer { answer is :busy }
 }
 
 // Each call that saves has claims on what it saves. A new one needs its own before it's listed
