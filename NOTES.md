@@ -6,6 +6,7 @@
 - **Is a newer edit a conflict if the change says the same thing?** Not here, since there's nothing to settle. The edit is kept.
 - **Is it one if the change is to another field of the listing?** It is here, since the edit was made without knowing of the change. Both take effect.
 - **What if a record changes a listing that the council never listed?** Stopping would block the feed for good. So the record counts as applied, changes no listing, and is reported.
+- **What if two pages give different records under one number?** Only the records in one page are compared. So the one that's sent when its turn comes is applied, and the other is ignored without a notice.
 
 ## Rules that must always hold
 1. The records that are applied run on from the saved checkpoint without a break.
@@ -24,3 +25,5 @@
 - A second edit of a field takes the place of the first, whatever their times.
 - Dismissing a conflict leaves the edit in place.
 - A pull stops once it has what the council had published at its first page. Records after a gap aren't kept, and are asked for again.
+- Listing ids come in the order that the council first listed them.
+- A saved file that's damaged, or has a field that this version doesn't know, can't be loaded. It's never taken for an empty book.

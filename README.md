@@ -38,7 +38,7 @@ fn main() {
 | `drop_edit(id, :price)` | Goes back to the council's value. |
 | `dismiss(notices)` | Clears notices, which otherwise stay in the book and in every report. |
 
-**Stopping isn't a failure.** What came before is saved, and `report.stop` is `:caught_up`, `:gap(n)`, `:disputed(n)` (two different records had that number), `:council_behind(n)` (the feed ends before your checkpoint) or `:outage(why)`. Sync again later.
+**Stopping isn't a failure.** What came before is saved, and `report.stop` is `:caught_up`, `:gap(n)`, `:disputed(n)` (a page had two different records with that number), `:council_behind(n)` (the feed ends before your checkpoint) or `:outage(why)`. Sync again later.
 
 **A call fails** with `:busy` if someone else saved first, and then it has changed nothing and you can call it again. After `:not_confirmed`, the save either happened in full or not at all. `:not_loaded` means that the book couldn't be read. Each call to the council or the store may take up to 60 s, and the `web.Client` has its own shorter `timeout`.
 
@@ -109,15 +109,35 @@ kill $!
 ```
 
 ## What's proved
-- A batch's records are numbered from the saved checkpoint without a break. So none is applied twice, and none after a gap. Each came from the council, in a page that had no different record with its number.
-- Records that are all repeats, or all beyond a gap, leave the book exactly as it was. A batch with no records saves nothing.
-- A batch's checkpoint is the number of its last record, and its book has what each record set, unless a later record changed that again. The one exception is a record for a listing that was never listed, which is reported.
-- An edit is only removed from a batch's book by a newer record that disagrees with it, and a listing always shows its edits. An edit that stays has a conflict for each record on its listing that's no newer and doesn't say the same.
-- A pull saves nothing. A commit saves the batch's book, with its checkpoint, in one call to the store, and only succeeds if the store confirms it. Editing and dismissing save the checkpoint that they loaded.
-- A book that's written as JSON reads back the same.
+**A batch,** whether `pull` returns it or `sync` saves it:
+- Its records are numbered from the saved checkpoint without a break, and its checkpoint is the number of the last. So none is applied twice, and none after a gap. Each came from the council, in a page that had no different record with its number.
+- Its listings are the saved ones, changed by those records in order and by nothing else. No other listing appears, goes or changes. A record for a listing that was never listed changes none, and is reported.
+- It has no new edits, and loses one exactly when a newer record gives that field another value. That's reported in the same book, unless the council's value just before that record was the edit's own.
+- It keeps all the earlier notices, and adds just those that are due, with the outcomes in the table above.
+- If it has no records, as when they're all repeats or beyond a gap, its book is the saved one, and nothing is saved.
+- It has every record that the download took, and its reason for stopping is true. `:caught_up` means that it has all that the first page told of. Any other reason means that the council was asked for the very next record, and its answer bears that reason out.
+
+**The calls:**
+- A pull saves nothing, and nor does canceling its batch. A pull only fails if the book can't be loaded, or if the checkpoint moved during the download.
+- A commit saves the batch's book, with its checkpoint, in one call to the store, and returns the batch's report. If there's anything to save, it succeeds exactly when the store confirms it.
+- A sync's report has the checkpoint and the notices of a book that the store confirmed, or of the one that it loaded if there was nothing to apply. It only fails if its pull or its save does.
+- `edit_listing` and `drop_edit` change the edit of one field of one listing, and `dismiss` removes just the notices that it's given. The other edits and notices, the council's listings and the checkpoint stay as they were. Unless the load fails, the listing is unknown or there are no notices to dismiss, each saves once, and succeeds exactly when the store confirms it.
+- Nothing else in the package calls the store's `save`, and each save has the revision after the one that was loaded. A call that fails with `:busy` has either not tried to save, or was told `busy` by the store. A store that can't be read is never taken for an empty one.
+- A listing shows its edits, and the council's values in its other fields.
+
+**`FolderStore`:**
+- It only writes the book after it has taken the lock and then found the revision before this one in the file, or no file for the first. It answers `saved` only after that write has succeeded, and `busy` only if it wrote no book.
+- It only answers `empty` if the file is missing. If a load finds a book in a file that a save wrote, it's the same book, and the folder has been synced.
+
+**Where the proofs stop.** Each is about one call, and takes the council's and the store's answers as they come. So they don't show that the council tells the truth, or that a store of your own keeps the promises in the `Store` port. They assume that your providers don't call the ports or this package themselves, that Stet's libraries are right, and that memory and time don't run out. Most say nothing about a call that panics, is canceled or never ends.
+
+## What's checked at run time
+- The numbers and prices in a page or a saved book are tested as they're read, and so is that a saved field has no two different edits.
+- Two sums keep an overflow guard: the next revision, and the number that a download has reached.
 
 ## What's only tested
-- Which fields each kind of change sets, each conflict's outcome, that a replaced edit's conflict reaches the report, and what editing and dismissing do. These are compared with a plain model.
-- That a sync gets all the records up to a gap, and gives the right reason for stopping.
-- That a save is all or nothing, and that tasks and processes don't overwrite each other. That's up to the store, and both stores here are simulated with faults and races.
-- Reading the feed over HTTP.
+- That a save is all or nothing and outlasts a power cut, that the lock is held until the write ends, and that tasks and processes don't overwrite each other. Both stores here are simulated with faults and races.
+- That `FolderStore` reads a book's revision from its file correctly, accepts a good save or load, and refuses a damaged file.
+- That a notice is only added once, which is compared with a plain model. The order of the ids and of new notices.
+- That a download ends, even if the feed keeps growing.
+- Reading the feed over HTTP, the wording of notices and reasons, the stand-ins and the demo.
