@@ -104,6 +104,28 @@ test "two different records with one number are reported" {
   expect_download(0, [], :disputed(1))
 }
 
+fn serve_pages(latest: Checkpoint, pages: [List<Record>]) {
+  for records in pages {
+    Council.records_after.answer_next(:page(Page { latest, records }))
+  }
+}
+
+test "a dispute in the middle of a page isn't settled by the next page" {
+  serve_pages(2, [[withdrawal(1), withdrawal(2), withdrawal(2, "quay")], [withdrawal(2)]])
+  expect_download(0, [1], :disputed(2))
+}
+
+test "a dispute beyond a gap still counts once the gap is filled" {
+  first = [withdrawal(1), withdrawal(3), withdrawal(3, "quay")]
+  serve_pages(3, [first, [withdrawal(2), withdrawal(3)]])
+  expect_download(0, [1, 2], :disputed(3))
+}
+
+test "a record that a later page contradicts isn't taken, and nor are those after it" {
+  serve_pages(3, [[withdrawal(1), withdrawal(2)], [withdrawal(2, "quay"), withdrawal(3)]])
+  expect_download(0, [1], :disputed(2))
+}
+
 test "a record beyond the page's latest number still shows a gap" {
   Council.records_after.answer_next(:page(Page { latest: 0, records: [withdrawal(2)] }))
   expect_download(0, [], :gap(1))
