@@ -114,6 +114,7 @@ pub fn sync() -> Report fails StoreError uses Council, Store {
   }
 
   claim if succeeds { all_came_from_council(result.applied) }
+  claim if succeeds { none_was_contradicted(result.applied) }
   claim if succeeds { result.has_right_stop() }
 
   // A report never tells of a checkpoint or a notice that isn't saved.
@@ -136,6 +137,7 @@ pub fn pull() -> Batch fails StoreError uses Council, Store {
   claim Store.save never called
   claim if succeeds { last load() returned saved and result.follows(saved) }
   claim if succeeds { all_came_from_council(result.report.applied) }
+  claim if succeeds { none_was_contradicted(result.report.applied) }
   claim if succeeds { result.report.has_right_stop() }
 
   // Nothing that was downloaded is left out.
@@ -302,6 +304,7 @@ fn save(take book: Book) fails StoreError uses Store {
 fn download(checkpoint: Checkpoint) -> (List<Record>, Stop) uses Council {
   claim runs_on(result.0, checkpoint)
   claim all_came_from_council(result.0)
+  claim none_was_contradicted(result.0)
   claim had_to_stop(checkpoint, checkpoint + result.0.size, result.1)
 
   // The first page sets the goal, so that a busy feed can't keep a pull going for ever.
@@ -344,6 +347,21 @@ spec fn all_came_from_council(run: [Record]) -> Bool {
 
 spec fn vouches_for(answer: Council.records_after, record: Record) -> Bool {
   answer is :page(page) and is_undisputed(record, page.records)
+}
+
+// Whether no page had a different record with the number of one of these.
+spec fn none_was_contradicted(run: [Record]) -> Bool {
+  every record in run {
+    every other: Record {
+      if other.sequence == record.sequence and was_sent(other) { other == record }
+    }
+  }
+}
+
+spec fn was_sent(record: Record) -> Bool {
+  any Council.records_after(_) returned answer {
+    answer is :page(page) and page.records.has(record)
+  }
 }
 
 // Whether the council's answers bear out `stop`, for a download that went from the checkpoint
