@@ -6,7 +6,7 @@
 - **Is a newer edit a conflict if the change says the same thing?** Not here, since there's nothing to settle. The edit is kept.
 - **Is it one if the change is to another field of the listing?** It is here, since the edit was made without knowing of the change. Both take effect.
 - **What if a record changes a listing that the council never listed?** Stopping would block the feed for good. So the record counts as applied, changes no listing, and is reported.
-- **What if two pages give different records under one number?** Only the records in one page are compared. So the one that's sent when its turn comes is applied, and the other is ignored without a notice.
+- **What if two pulls get different records under one number?** Only the pages of one pull are compared, since the book keeps neither the applied records nor a dispute. So the first pull that gets just one version applies it, and another version that comes later is ignored without a notice.
 
 ## Rules that must always hold
 1. The records that are applied run on from the saved checkpoint without a break.

@@ -38,7 +38,7 @@ fn main() {
 | `drop_edit(id, :price)` | Goes back to the council's value. |
 | `dismiss(notices)` | Clears notices, which otherwise stay in the book and in every report. |
 
-**Stopping isn't a failure.** What came before is saved, and `report.stop` is `:caught_up`, `:gap(n)`, `:disputed(n)` (a page had two different records with that number), `:council_behind(n)` (the feed ends before your checkpoint) or `:outage(why)`. Sync again later.
+**Stopping isn't a failure.** What came before is saved, and `report.stop` is `:caught_up`, `:gap(n)`, `:disputed(n)` (this pull got two different records with that number), `:council_behind(n)` (the feed ends before your checkpoint) or `:outage(why)`. Sync again later.
 
 **A call fails** with `:busy` if someone else saved first, and then it has changed nothing and you can call it again. After `:not_confirmed`, the save either happened in full or not at all. `:not_loaded` means that the book couldn't be read. Each call to the council or the store may take up to 60 s, and the `web.Client` has its own shorter `timeout`.
 
@@ -110,12 +110,12 @@ kill $!
 
 ## What's proved
 **A batch,** whether `pull` returns it or `sync` saves it:
-- Its records are numbered from the saved checkpoint without a break, and its checkpoint is the number of the last. So none is applied twice, and none after a gap. Each came from the council, in a page that had no different record with its number.
+- Its records are numbered from the saved checkpoint without a break, and its checkpoint is the number of the last. So none is applied twice, and none after a gap. Each came from the council, and no page of that pull had a different record with its number.
 - Its listings are the saved ones, changed by those records in order and by nothing else. No other listing appears, goes or changes. A record for a listing that was never listed changes none, and is reported.
 - It has no new edits, and loses one exactly when a newer record gives that field another value. That's reported in the same book, unless the council's value just before that record was the edit's own.
 - It keeps all the earlier notices, and adds just those that are due, with the outcomes in the table above.
 - If it has no records, as when they're all repeats or beyond a gap, its book is the saved one, and nothing is saved.
-- It has every record that the download took, and its reason for stopping is true. `:caught_up` means that it has all that the first page told of. Any other reason means that the council was asked for the very next record, and its answer bears that reason out.
+- It has every record that the download took, and its reason for stopping is true. `:caught_up` means that it has all that the first page told of. `:disputed` means that the council sent two different versions of the very next record. Any other reason means that it was asked for that record, and its answer bears the reason out.
 
 **The calls:**
 - A pull saves nothing, and nor does canceling its batch. A pull only fails if the book can't be loaded, or if the checkpoint moved during the download.

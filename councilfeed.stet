@@ -300,12 +300,34 @@ fn save(take book: Book) fails StoreError uses Store {
   }
 }
 
-// Reads pages until it has caught up, or a page brings nothing that can be applied.
+// Returns the records that may be applied after `checkpoint`, and why there are no more.
 fn download(checkpoint: Checkpoint) -> (List<Record>, Stop) uses Council {
   claim runs_on(result.0, checkpoint)
   claim all_came_from_council(result.0)
   claim none_was_contradicted(result.0)
   claim had_to_stop(checkpoint, checkpoint + result.0.size, result.1)
+
+  var received = Set<Record>()
+  (run, stop) = read_pages(checkpoint, edit received)
+
+  // Any page may dispute a record that was taken from another.
+  undisputed = unbroken_run(received.keys(), checkpoint).size
+  if undisputed < run.size {
+    return (run[..undisputed], :disputed(run[undisputed].sequence))
+  }
+
+  (run, stop)
+}
+
+// Reads pages until it has caught up, or a page brings nothing that can be applied. Each page's
+// records are added to `received`, whether or not they're taken.
+fn read_pages(checkpoint: Checkpoint, edit received: Set<Record>) -> (List<Record>, Stop)
+    uses Council {
+  proved require received.is_empty()
+  claim runs_on(result.0, checkpoint)
+  claim all_came_from_council(result.0)
+  claim had_to_stop(checkpoint, checkpoint + result.0.size, result.1)
+  claim every record: Record { received.has(record) == was_sent(record) }
 
   // The first page sets the goal, so that a busy feed can't keep a pull going for ever.
   var run = List<Record>(), goal: Checkpoint? = none
@@ -320,6 +342,8 @@ fn download(checkpoint: Checkpoint) -> (List<Record>, Stop) uses Council {
       run.is_empty()
     }
 
+    invariant every record: Record { received.has(record) == was_sent(record) }
+
     reached = checkpoint + run.size
     page = match Council.records_after(reached) {
       :page(page) => page
@@ -329,6 +353,7 @@ fn download(checkpoint: Checkpoint) -> (List<Record>, Stop) uses Council {
       :malformed => return (run, :outage("the call broke"))
     }
 
+    received.extend(page.records)
     latest = goal else page.highest_number()
     goal = latest
     more = unbroken_run(page.records, reached)
@@ -367,16 +392,29 @@ spec fn was_sent(record: Record) -> Bool {
 // Whether the council's answers bear out `stop`, for a download that went from the checkpoint
 // `start` to the record `reached`. The first page is the one that was asked for after `start`.
 spec fn had_to_stop(start: Int, reached: Int, stop: Stop) -> Bool {
-  last Council.records_after(asked) returned answer
-    and (stop is :caught_up or (asked == reached and explains(answer, reached + 1, stop)))
-    and (stop is :outage(_)
-      or any Council.records_after(first_asked) returned first {
-        first_asked == start and first is :page(page) and match stop {
-          :caught_up => page.gets_to(start) and not page.gets_to(reached + 1)
-          :council_behind(latest) => page.ends_at(latest) and latest < start
-          :gap(_) | :disputed(_) | :outage(_) => page.gets_to(reached + 1)
-        }
-      })
+  if stop is :disputed(number) {
+    number == reached + 1 and was_disputed(number)
+  } else {
+    last Council.records_after(asked) returned answer
+      and (stop is :caught_up or (asked == reached and explains(answer, reached + 1, stop)))
+      and (stop is :outage(_)
+        or any Council.records_after(first_asked) returned first {
+          first_asked == start and first is :page(page) and match stop {
+            :caught_up => page.gets_to(start) and not page.gets_to(reached + 1)
+            :council_behind(latest) => page.ends_at(latest) and latest < start
+            :gap(_) | :disputed(_) | :outage(_) => page.gets_to(reached + 1)
+          }
+        })
+  }
+}
+
+// Whether the council sent two different records with this number, in one page or in two.
+spec fn was_disputed(number: Int) -> Bool {
+  any a: Record {
+    any b: Record {
+      a.sequence == number and b.sequence == number and a != b and was_sent(a) and was_sent(b)
+    }
+  }
 }
 
 // Whether this answer to a request for the record `next` is a reason to stop.
@@ -384,11 +422,8 @@ spec fn explains(answer: Council.records_after, next: Int, stop: Stop) -> Bool {
   :page(page) = answer else return stop is :outage(_)
   match stop {
     :gap(number) => number == next and every record in page.records { record.sequence != next }
-    :disputed(number) => number == next and any a in page.records {
-      any b in page.records { a.sequence == next and b.sequence == next and a != b }
-    }
     :council_behind(latest) => page.ends_at(latest)
-    :caught_up | :outage(_) => false
+    :caught_up | :disputed(_) | :outage(_) => false
   }
 }
 

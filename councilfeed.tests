@@ -183,6 +183,19 @@ test "a sync saves what came before a gap, and the rest once it's filled" {
     == Listing { address: "1 Mill Lane", price: 380, status: :sold(375) }
 }
 
+test "a sync saves what came before a dispute, and the rest once the council's pages agree" {
+  publish_mill()
+  _ = sync()
+  publish_withdrawals(3)
+  serve_pages(4, [[withdrawal(2), withdrawal(3, "quay")], [withdrawal(3), withdrawal(4)]])
+  expect sync().stop == :disputed(3)
+  expect load().checkpoint == 2
+
+  report = sync()
+  expect report.applied == [withdrawal(3), withdrawal(4)] and report.stop == :caught_up
+  expect report.notices.is_empty()
+}
+
 test "a sync that only gets repeats saves nothing" {
   publish_mill()
   _ = sync()
