@@ -44,6 +44,15 @@ test "the stand-in shuffles a page" {
   expect served_after(0) != in_order and served_after(0).sorted() == in_order
 }
 
+// This fault makes the stand-in lose a record from its first page.
+const lost_record = "gap(council, 2)"
+
+test "a record that a simulation loses leaves a gap, even if the stand-in repeats itself" {
+  publish_withdrawals(1)
+  Council.repeats = each(false, true)
+  expect simulate(replay: lost_record, () => sync().stop) == :gap(1)
+}
+
 test "a download reads every page, however the records come" {
   publish_withdrawals(7)
   Council.page_size = each(1, 3, 100)
