@@ -53,6 +53,28 @@ test "a record that a simulation loses leaves a gap, even if the stand-in repeat
   expect simulate(replay: lost_record, () => sync().stop) == :gap(1)
 }
 
+type Few = Int where 1 <= it <= 5
+type EarlyCheckpoint = Int where 0 <= it <= 5
+
+test "a page that loses a record lacks just one new number, whatever the settings" (
+  checkpoint: EarlyCheckpoint,
+  unread: Few,
+  page_size: Few,
+  repeats: Bool,
+  order: Order,
+) {
+  publish_withdrawals(checkpoint + unread)
+  Council.page_size = page_size
+  Council.repeats = repeats
+  Council.order = order
+
+  whole = served_after(checkpoint)
+  served = simulate(replay: lost_record, () => served_after(checkpoint))
+  expect Set.of(whole).difference(Set.of(served)).keys() is [lost]
+    and lost > checkpoint
+    and served.sorted() == whole.filter(number => number != lost).sorted()
+}
+
 test "a download reads every page, however the records come" {
   publish_withdrawals(7)
   Council.page_size = each(1, 3, 100)
