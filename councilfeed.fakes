@@ -60,8 +60,12 @@ pub StandInCouncil is Council {
     }
 
     served.retain(record => not @held_back.has(record.sequence))
-    if not served.is_empty() and sim.should_fail("council", "gap") {
-      _ = served.remove(Sim.below(served.size))
+
+    // A gap needs every copy of a new record to be lost.
+    unread = served.filter(record => record.sequence > checkpoint)
+    if not unread.is_empty() and sim.should_fail("council", "gap") {
+      lost = unread[Sim.below(unread.size)].sequence
+      served.retain(record => record.sequence != lost)
     }
 
     match @order {
