@@ -62,3 +62,13 @@ cp "$DATA/book.json" "$work/before.json"
 expect 3 "applied 0, checkpoint 200004, no usable answer from the council: it wasn't sent, \
 because the connection failed: connection refused" sync
 cmp "$DATA/book.json" "$work/before.json"
+
+# A sync in the background finds a conflict that nobody sees, so clearing it has to show it.
+DATA="$work/unattended"
+start_council --hold-back 3
+expect 3 "applied 2, checkpoint 2, waiting for record 3" sync
+expect 0 "" price mill 430000
+start_council
+"$work/demo" sync > /dev/null
+expect 0 "conflict on mill: our price 430000.00 was kept over record 3 (repriced to 380000.00)" dismiss
+expect 0 "" dismiss
