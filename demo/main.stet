@@ -2,7 +2,7 @@
 // folder for the listings.
 
 import cli
-import councilfeed { Council, Price, Store }
+import councilfeed { Council, Notice, Price, Store }
 import grants
 import settings
 import web
@@ -20,6 +20,9 @@ type Command =
   | dismiss                         // clear the notices
 
 Agency is cli.Cli { command as "COMMAND" }
+
+// No notice is cleared unless this run has shown it.
+claim before councilfeed.dismiss(notices) { print_notices(notices) returned _ }
 
 fn main() -> u8 {
   agency = cli.read<Agency>("agency") catch e { return cli.report(e) }
@@ -48,8 +51,12 @@ fn sync_with_council() -> u8 {
   }
 
   Console.print("applied {report.applied.size}, checkpoint {report.checkpoint}, {report.stop}")
-  for notice in report.notices { Console.print(notice.text()) }
+  print_notices(report.notices)
   if report.stop is :caught_up { 0 } else { 3 }
+}
+
+fn print_notices(notices: [Notice]) {
+  for notice in notices { Console.print(notice.text()) }
 }
 
 fn print_listings() {
