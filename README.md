@@ -36,7 +36,7 @@ fn main() {
 | `load()` | Returns the saved book, which has `checkpoint`, `notices`, `listing_ids()`, `listing(id)`, `council_listing(id)` and `edits(id)`. |
 | `edit_listing(id, :price(420_000), Clock.now())` | Saves a local edit of the `:address`, `:price` or `:status`. |
 | `drop_edit(id, :price)` | Goes back to the council's value. |
-| `dismiss(notices)` | Clears notices, which otherwise stay in the book and in every report. |
+| `dismiss(notices)` | Clears notices, which otherwise stay in the book and in every report. Pass only those that someone has seen. |
 
 **Stopping isn't a failure.** What came before is saved, and `report.stop` is `:caught_up`, `:gap(n)`, `:disputed(n)` (this pull got two different records with that number), `:council_behind(n)` (the feed ends before your checkpoint) or `:outage(why)`. Sync again later.
 

@@ -17,7 +17,7 @@ type Command =
   | list                            // show the listings
   | price(id: Text, amount: Price)  // change a listing's price here
   | revert(id: Text)                // go back to the council's price
-  | dismiss                         // clear the notices
+  | dismiss                         // show the notices and clear them
 
 Agency is cli.Cli { command as "COMMAND" }
 
@@ -33,7 +33,7 @@ fn main() -> u8 {
       :list => print_listings()
       :price(id, amount) => councilfeed.edit_listing(id, :price(amount), Clock.now())
       :revert(id) => councilfeed.drop_edit(id, :price)
-      :dismiss => councilfeed.dismiss(councilfeed.load().notices)
+      :dismiss => dismiss_notices()
     }
   }
 
@@ -53,6 +53,13 @@ fn sync_with_council() -> u8 {
   Console.print("applied {report.applied.size}, checkpoint {report.checkpoint}, {report.stop}")
   print_notices(report.notices)
   if report.stop is :caught_up { 0 } else { 3 }
+}
+
+// Another run's sync may have saved notices that nobody has seen.
+fn dismiss_notices() {
+  notices = councilfeed.load().notices
+  print_notices(notices)
+  councilfeed.dismiss(notices)
 }
 
 fn print_notices(notices: [Notice]) {

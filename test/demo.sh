@@ -48,7 +48,7 @@ expect 0 "mill: 1 Mill Lane, 420000.00, for sale
 quay: 2 Quay Street, 700000.00, sold for 690000.00" list
 
 expect 0 "" revert mill
-expect 0 "" dismiss
+expect 0 "conflict on mill: our price 420000.00 was kept over record 3 (repriced to 380000.00)" dismiss
 expect 0 "applied 0, checkpoint 4, caught up" sync
 expect 0 "mill: 1 Mill Lane, 380000.00, for sale
 quay: 2 Quay Street, 700000.00, sold for 690000.00" list
