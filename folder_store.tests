@@ -48,6 +48,14 @@ test "a damaged file is neither read as empty nor overwritten" {
   expect Fs.files["agency/book.json"].utf8_lossy() == damaged
 }
 
+test "a file whose revision has no next one is refused as damaged" {
+  publish_house("mill")
+  damaged = `{"revision": 9223372036854775807, "checkpoint": 0, "notices": [], "entries": {}}`
+  Fs.files["agency/book.json"] = copy damaged.bytes
+  expect sync() fails :not_loaded(_)
+  expect Fs.files["agency/book.json"].utf8_lossy() == damaged
+}
+
 test "a file from a newer version isn't read, since a save would erase what it added" {
   publish_house("mill")
   _ = sync()
