@@ -2,6 +2,9 @@
 
 pub module
 
+// Neither a page nor a saved book may stop the program, whatever numbers it has.
+must only panic explicitly
+
 import json { Json }
 import ./books
 import ./listings
