@@ -124,6 +124,7 @@ kill $!
 - `edit_listing` and `drop_edit` change the edit of one field of one listing, and `dismiss` removes just the notices that it's given. The other edits and notices, the council's listings and the checkpoint stay as they were. Unless the load fails, the listing is unknown or there are no notices to dismiss, each saves once, and succeeds exactly when the store confirms it.
 - Nothing else in the package calls the store's `save`, and each save has the revision after the one that was loaded. A call that fails with `:busy` has either not tried to save, or was told `busy` by the store. A store that can't be read is never taken for an empty one.
 - A listing shows its edits, and the council's values in its other fields.
+- No number in a page or a saved book can make these calls overflow.
 
 **`FolderStore`:**
 - It only writes the book after it has taken the lock and then found the revision before this one in the file, or no file for the first. It answers `saved` only after that write has succeeded, and `busy` only if it wrote no book.
@@ -133,7 +134,6 @@ kill $!
 
 ## What's checked at run time
 - The numbers and prices in a page or a saved book are tested as they're read, and so is that a saved field has no two different edits.
-- Two sums keep an overflow guard: the next revision, and the number that a download has reached.
 
 ## What's only tested
 - That a save is all or nothing and outlasts a power cut, that the lock is held until the write ends, and that tasks and processes don't overwrite each other. Both stores here are simulated with faults and races.

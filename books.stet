@@ -78,7 +78,14 @@ pub fn Book.edits(self, listing_id: Str) -> List<Edit> {
   entry.edits
 }
 
-internal fn Book.advance_revision(edit self) { @revision += 1 }
+// Saves can't count this far, so only a damaged book has no next revision.
+internal fn Book.has_next_revision(self) -> Bool { @revision < Int.max_value() }
+
+internal fn Book.advance_revision(edit self) {
+  proved require @has_next_revision()
+
+  @revision += 1
+}
 
 internal spec fn Book.is_next_revision_of(self, earlier: Book) -> Bool {
   @revision == earlier.revision + 1 and identical(self, Book { ..earlier, revision: @revision })

@@ -98,6 +98,7 @@ spec fn Report.has_right_stop(self) -> Bool {
 // committed, and it has to be either committed or canceled.
 pub unique type Batch { pub readonly book: Book, pub readonly report: Report } must finish
   claim @report.describes(@book)
+  claim @book.has_next_revision()
 
 // Pulls a batch and commits it. A gap or an outage isn't a failure: what came before it is saved,
 // and the report says why it stopped.
@@ -260,13 +261,14 @@ pub fn load() -> Book fails StoreError uses Store {
   // A store that can't be read is never taken for an empty one.
   claim Store.load.calls.size == 1
   claim last Store.load() returned answer and match answer {
-    :found(book) => succeeds and identical(result, book)
+    :found(book) if book.has_next_revision() => succeeds and identical(result, book)
     :empty => succeeds and result.is_blank()
     else => fails :not_loaded(_)
   }
 
   match Store.load() {
-    :found(book) => book
+    :found(book) if book.has_next_revision() => book
+    :found(_) => fail :not_loaded("the saved revision is too large")
     :empty => Book.new()
     :failed(reason) => fail :not_loaded(reason)
     :timed_out | :cut_short(_) => fail :not_loaded("the call timed out")
@@ -285,6 +287,8 @@ claim never uses Store.save except [save]
 claim never uses save except [Batch.commit, edit_listing, drop_edit, dismiss]
 
 fn save(take book: Book) fails StoreError uses Store {
+  proved require book.has_next_revision()
+
   // A save that may have happened is never reported as `busy`, which says that it didn't.
   claim last Store.save(_) returned answer and match answer {
     :saved => succeeds

@@ -98,7 +98,7 @@ test "only the next revision is saved" {
 test "the revision that a save tests is the one in the file" (book: Book) {
   Fs.files["agency/book.json"] = json.encode(book).into_bytes()
   expect new_store().saved_revision() == book.revision
-  expect load() == book
+  with Store = new_store() { expect Store.load() == :found(book) }
 }
 
 test "a file that was damaged after the load isn't overwritten" {
