@@ -82,7 +82,7 @@ test "a sale waits for the record before it" with councilfeed {
 Inside `simulate`, both stand-ins also fail by themselves.
 
 ## The feed
-`GET /records?after=N` returns the next few records, and the highest number that the council has given out. A page that can't be read in full counts as an outage.
+`GET /records?after=N` returns the next few records, and the highest number that the council has given out. A page that can't be read in full counts as an outage, and so does one over 16 MiB, unless you raise that with your rule's `with_limits`.
 
 ```json
 {"latest": 4, "records": [
@@ -128,9 +128,9 @@ kill $!
 
 **`FolderStore`:**
 - It only writes the book after it has taken the lock and then found the revision before this one in the file, or no file for the first. It answers `saved` only after that write has succeeded, and `busy` only if it wrote no book.
-- It only answers `empty` if the file is missing. If a load finds a book in a file that a save wrote, it's the same book, and the folder has been synced.
+- It only answers `empty` if the file is missing, so a book that was lost looks like a new one. If a load finds a book in a file that a save wrote, it's the same book, and the folder has been synced.
 
-**Where the proofs stop.** Each is about one call, and takes the council's and the store's answers as they come. So they don't show that the council tells the truth, or that a store of your own keeps the promises in the `Store` port. They assume that your providers don't call the ports or this package themselves, that Stet's libraries are right, and that memory and time don't run out. Most say nothing about a call that panics, is canceled or never ends.
+**Where the proofs stop.** Each is about one call, and takes the council's and the store's answers as they come. So they don't show that the council tells the truth or gives two pulls the same record, or that a store of your own keeps the promises in the `Store` port. They assume that your providers don't call the ports or this package themselves, that Stet's libraries are right, and that memory and time don't run out. Most say nothing about a call that panics, is canceled or never ends.
 
 ## What's checked at run time
 - The numbers and prices in a page or a saved book are tested as they're read, and so is that a saved field has no two different edits.

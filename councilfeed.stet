@@ -177,7 +177,8 @@ spec fn Batch.follows(self, saved: Book) -> Bool {
 }
 
 // Saves the listings, the notices and the checkpoint in one write. It fails with `busy` if anything
-// was saved since the pull, which this would overwrite.
+// was saved since the pull, which this would overwrite. A batch with no records saves nothing, and
+// returns its report as it was at the pull.
 pub fn Batch.commit(take self) -> Report fails StoreError uses Store {
   claim Store.save.calls.size == if old @report.applied.is_empty() { 0 } else { 1 }
   claim before Store.save(saved) { saved.is_next_revision_of(old @book) }

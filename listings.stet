@@ -26,7 +26,7 @@ pub data Conflict { record: Record, local: Edit, outcome: Outcome }
 // The council's version has every change that was applied, even one that an edit hides, so that
 // the agency can still go back to it.
 pub type Entry { pub readonly council: Listing, pub readonly edits: List<Edit> }
-  // Each field has at most one edit.
+  // No field has two different edits.
   // allow(slow-guard): there are only three fields.
   claim every a in @edits {
     every b in @edits {
