@@ -68,6 +68,19 @@ data Model {
 
 fn Model.knows(self, house: House) -> Bool { @council.has((house, :price)) }
 
+// Returns the number, the time and the value of the last applied record that set this field.
+fn Model.last_change(self, house: House, field: Field) -> (Int, Minute, Value)? {
+  if not @knows(house) { return none }
+  for number in reverse 1..=@checkpoint {
+    (about, news, minute) = @feed[number - 1]
+    if about == house and Map.of_pairs(values_set_by(news)).get(field) is some(value) {
+      return (number, minute, value)
+    }
+  }
+
+  none
+}
+
 fn Model.sync(edit self) {
   while @checkpoint < @feed.size and not @held_back.has(@checkpoint + 1) {
     (house, news, minute) = copy @feed[@checkpoint]
@@ -106,9 +119,7 @@ fn take_step(edit model: Model, step: Step) {
       model.feed.push((house, news, minute))
     }
     :type_in(house, typed, minute) => if model.knows(house) {
-      (field, value) = value_of(typed)
-      councilfeed.edit_listing(house.name, value, moment(minute))
-      model.edits[(house, field)] = (value, minute)
+      type_in(edit model, house, typed, minute)
     }
     :revert(house, field) => if model.knows(house) {
       councilfeed.drop_edit(house.name, field)
@@ -147,6 +158,19 @@ fn take_step(edit model: Model, step: Step) {
   }
 }
 
+fn type_in(edit model: Model, house: House, typed: Typed, minute: Minute) {
+  (field, value) = value_of(typed)
+  (_, changed, theirs) = model.last_change(house, field) else panic("a listing sets each field")
+  if changed > minute and theirs != value {
+    earlier = councilfeed.load()
+    expect councilfeed.edit_listing(house.name, value, moment(minute)) fails _
+    expect councilfeed.load() == earlier
+  } else {
+    councilfeed.edit_listing(house.name, value, moment(minute))
+    model.edits[(house, field)] = (value, minute)
+  }
+}
+
 fn summary(notice: Notice) -> Text {
   match notice {
     :conflict(conflict) => "{conflict.record.sequence} {conflict.local.value} {conflict.outcome}"
@@ -163,6 +187,12 @@ fn expect_same(model: Model) {
       shown = if model.edits.get((house, field)) is some((mine, _)) { some(mine) } else { theirs }
       expect book.council_listing(house.name).map(listing => listing.get(field)) == theirs
       expect book.listing(house.name).map(listing => listing.get(field)) == shown
+
+      // Whichever came first, a change is only hidden by an edit that's at least as new.
+      if model.last_change(house, field) is some((_, changed, value)) and shown != value {
+        expect book.edits(house.name)
+          .any(local => local.value == shown and local.at >= moment(changed))
+      }
     }
   }
 
