@@ -4,7 +4,10 @@
 part proofs/books
 
 import json { Json }
-import ./listings { Conflict, Edit, Entry, Field, Listing, changed, is_overruled_by, new_value }
+import ./listings {
+  Conflict, Edit, Entry, Field, LastChange, Listing, changed, is_overruled_by, last_change_after,
+  new_value,
+}
 import ./records { Checkpoint, Record, is_undisputed, runs_on, unbroken_run }
 
 // Something that a person at the agency should look at.
@@ -78,6 +81,10 @@ pub fn Book.edits(self, listing_id: Str) -> List<Edit> {
   entry.edits
 }
 
+internal fn Book.last_change(self, listing_id: Str, field: Field) -> LastChange? {
+  (try @entries.get(listing_id)).last_change(field)
+}
+
 // Saves can't count this far, so only a damaged book has no next revision.
 internal fn Book.has_next_revision(self) -> Bool { @revision < Int.max_value() }
 
@@ -119,6 +126,7 @@ internal spec fn Book.follows_edit(
   now: Edit?,
 ) -> Bool {
   identical(self, Book { ..earlier, revision: @revision, entries: @entries })
+    and @has_exact_last_changes(earlier, [])
     and every listing_id: Text {
       @council_listing(listing_id) == earlier.council_listing(listing_id) and every local: Edit {
         @has_edit(listing_id, local)
@@ -168,6 +176,7 @@ internal fn Book.apply(edit self, received: [Record]) -> List<Record> {
   claim @shows_all(old self, result)
   claim @respects_edits(old self, result)
   claim @has_exact_listings(old self, result)
+  claim @has_exact_last_changes(old self, result)
   claim @has_exact_notices(old self, result)
   claim @loses_no_edit_silently(old self, result)
 
@@ -183,6 +192,7 @@ internal fn Book.apply(edit self, received: [Record]) -> List<Record> {
     invariant @shows_all(start, run[..at])
     invariant @respects_edits(start, run[..at])
     invariant @has_exact_listings(start, run[..at])
+    invariant @has_exact_last_changes(start, run[..at])
     invariant @has_exact_notices(start, run[..at])
 
     @apply_next(record)
@@ -197,6 +207,7 @@ internal spec fn Book.follows_records(self, earlier: Book, records: [Record]) ->
   runs_on(records, earlier.checkpoint)
     and @checkpoint == earlier.checkpoint + records.size
     and @has_exact_listings(earlier, records)
+    and @has_exact_last_changes(earlier, records)
     and @has_exact_notices(earlier, records)
     and @shows_all(earlier, records)
     and @respects_edits(earlier, records)
@@ -223,6 +234,31 @@ spec fn Book.council_listing_after(self, listing_id: Str, records: [Record]) -> 
 spec fn Book.has_edit_after(self, listing_id: Str, local: Edit, records: [Record]) -> Bool {
   @has_edit(listing_id, local) and not any record in records {
     record.listing_id == listing_id and is_overruled_by(local, record)
+  }
+}
+
+// Whether each field's last change is the last of `records` that gave it a value, or else the one
+// that it had in `earlier`.
+spec fn Book.has_exact_last_changes(self, earlier: Book, records: [Record]) -> Bool {
+  every listing_id: Text {
+    every field: Field {
+      @last_change(listing_id, field) == earlier.last_change_after(listing_id, field, records)
+    }
+  }
+}
+
+spec fn Book.last_change_after(
+  self,
+  listing_id: Str,
+  field: Field,
+  records: [Record],
+) -> LastChange? {
+  record = records.last() else return @last_change(listing_id, field)
+  earlier = @last_change_after(listing_id, field, records[..records.size - 1])
+  if record.listing_id == listing_id and @council_listing_after(listing_id, records) is not none {
+    last_change_after(earlier, record, field)
+  } else {
+    earlier
   }
 }
 
@@ -320,17 +356,18 @@ fn Book.apply_next(edit self, record: Record) {
   proved require record.sequence == @checkpoint + 1
   claim @respects_edits(old self, [record])
   claim @has_exact_listings(old self, [record])
+  claim @has_exact_last_changes(old self, [record])
   claim @has_exact_notices(old self, [record])
   claim every notice in old @notices { @notices.has(notice) }
   claim every listing_id, entry in @entries {
     every local in entry.edits { (old self).has_edit(listing_id, local) }
   }
 
-  if record.change is :listed(offer) and not @entries.has(record.listing_id) {
-    @entries[record.listing_id] = Entry.new(offer)
-  } else if edit @entries.get(record.listing_id) is some(entry) {
+  if edit @entries.get(record.listing_id) is some(entry) {
     conflicts = entry.apply(record)
     @notices.append(conflicts.map(conflict => Notice.conflict(conflict)))
+  } else if Entry.listed_by(record) is some(entry) {
+    @entries[record.listing_id] = entry
   } else {
     @notices.push(:unknown_listing(record))
   }

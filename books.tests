@@ -100,3 +100,19 @@ test "the ids stay in the order that the council first listed them" {
   _ = book.apply([change_of(5, "barn", :listed(offer)), change_of(6, "mill", :listed(offer))])
   expect book.listing_ids() == ["mill", "quay", "barn"]
 }
+
+// Returns the numbers of the last changes of mill's address, price and status.
+fn last_changes(changes: [Change]) -> List<Int> {
+  book = book_after(List.filled_by(changes.size, i => change_of(i + 1, "mill", changes[i])))
+  Field.all.filter_map(field => book.last_change("mill", field).map(last => Int(last.sequence)))
+}
+
+const listed = Change.listed(Offer { address: "1 Mill Lane", price: 400 })
+
+test last_changes {
+  [:withdrawn]                                 => []
+  [:withdrawn, listed]                         => [2, 2, 2]
+  [listed, :sold(390)]                         => [1, 1, 2]
+  [listed, :repriced(400), :withdrawn]         => [1, 2, 3]
+  [listed, :repriced(380), :sold(390), listed] => [4, 4, 4]
+}

@@ -40,6 +40,36 @@ test "the checkpoint, the edits and the conflicts outlast a power cut" {
   expect book.notices.size == 1 and book.notices == report.notices
 }
 
+test "a book that was saved without last changes loses nothing, and learns each as it comes" {
+  edits = `[{"value":{"price":420.00},"at":"1970-01-01T00:03:00Z"}]`
+  record = `{"sequence":2,"listing_id":"barn","at":"1970-01-01T00:01:00Z","change":"withdrawn"}`
+  council = `{"address":"1 Mill Lane","price":400.00,"status":"for_sale"}`
+  Fs.files["agency/book.json"] = concat([
+    `{"revision":3,"checkpoint":2,"notices":[{"unknown_listing":`,
+    record,
+    "}],",
+    `"entries":{"mill":{"council":`,
+    council,
+    `,"edits":`,
+    edits,
+    "}}}",
+  ])
+
+  earlier = load()
+  expect earlier.checkpoint == 2 and earlier.notices is [:unknown_listing(_)]
+  expect earlier.edits("mill") is [local] and local.value == :price(420) and local.at == minute(3)
+  expect earlier.council_listing("mill")?.price == 400
+
+  publish_house("mill")
+  Council.publish("barn", :withdrawn, minute(1))
+  Council.publish("mill", :withdrawn, minute(5))
+  _ = sync()
+  book = load()
+  expect book.notices == earlier.notices and book.edits("mill") == earlier.edits("mill")
+  expect book.last_change("mill", :status)?.at == minute(5)
+  expect book.last_change("mill", :price) is none and book.last_change("mill", :address) is none
+}
+
 test "a damaged file is neither read as empty nor overwritten" {
   publish_house("mill")
   damaged = each("", `{"revision": 1, "checkpoint": 1`, `{"revision": 1}`)

@@ -1,7 +1,7 @@
 // One listing: the council's version of it, the agency's edits, and what happens when they meet.
 
 import json { Json }
-import ./records { Change, Offer, Price, Record }
+import ./records { Change, Price, Record, Sequence }
 
 pub type Status = for_sale | withdrawn | sold(Price)
 
@@ -23,9 +23,24 @@ pub type Outcome =
 
 pub data Conflict { record: Record, local: Edit, outcome: Outcome }
 
+// The number and the time of the last applied record that gave a field a value, and that value.
+pub data LastChange { sequence: Sequence, at: Moment, value: Value }
+
+data Stamp { sequence: Sequence, at: Moment }
+
+// The records that last set a listing's fields. A new listing sets all three, so to keep the saved
+// book small, `price` and `status` only hold records that came after `listed`.
+data Stamps { listed: Stamp? = none, price: Stamp? = none, status: Stamp? = none }
+
 // The council's version has every change that was applied, even one that an edit hides, so that
 // the agency can still go back to it.
-pub type Entry { pub readonly council: Listing, pub readonly edits: List<Edit> }
+pub type Entry {
+  pub readonly council: Listing,
+  pub readonly edits: List<Edit>,
+
+  // A book from an earlier version has none.
+  stamps: Stamps = Stamps {},
+}
   // No field has two different edits.
   // allow(slow-guard): there are only three fields.
   claim every a in @edits {
@@ -119,6 +134,12 @@ pub spec fn changed(listing: Listing?, change: Change) -> Listing? {
   }
 }
 
+// A field's last change after a record of its listing has been applied.
+pub spec fn last_change_after(earlier: LastChange?, record: Record, field: Field) -> LastChange? {
+  value = new_value(record.change, field) else return earlier
+  LastChange { sequence: record.sequence, at: record.at, value }
+}
+
 // Whether a record on the edit's listing is newer than the edit, and gives its field another value.
 pub spec fn is_overruled_by(local: Edit, record: Record) -> Bool {
   record.at > local.at
@@ -157,11 +178,39 @@ pub proof fn new_value_is_what_a_change_sets(listing: Listing, change: Change, f
   claim changed(listing, change)?.get(field) == (new_value(change, field) else listing.get(field))
 }
 
-pub fn Entry.new(offer: Offer) -> Entry {
+fn Stamps.get(self, field: Field) -> Stamp? {
+  match field {
+    :address => @listed
+    :price => @price else @listed
+    :status => @status else @listed
+  }
+}
+
+fn Stamps.add(edit self, record: Record) {
+  stamp = Stamp { sequence: record.sequence, at: record.at }
+  match record.change {
+    :listed(_) => self = Stamps { listed: stamp }
+    :repriced(_) => @price = stamp
+    :withdrawn | :sold(_) => @status = stamp
+  }
+}
+
+// Returns none unless the record is a new listing.
+pub fn Entry.listed_by(record: Record) -> Entry? {
+  :listed(offer) = record.change else return none
+  var stamps = Stamps {}
+  stamps.add(record)
   Entry {
     council: Listing { address: offer.address, price: offer.price, status: :for_sale },
     edits: [],
+    stamps,
   }
+}
+
+// Returns none if the change was applied by a version that didn't keep it.
+pub fn Entry.last_change(self, field: Field) -> LastChange? {
+  stamp = try @stamps.get(field)
+  LastChange { sequence: stamp.sequence, at: stamp.at, value: @council.get(field) }
 }
 
 // Returns the listing as the agency sees it, which is the council's version with the edits on top.
@@ -178,7 +227,7 @@ pub fn Entry.listing(self) -> Listing {
 
 // The new edit takes the place of any earlier one of the same field.
 pub fn Entry.add_edit(edit self, local: Edit) {
-  claim @council == old @council
+  claim @council == old @council and @stamps == old @stamps
   claim every other: Edit {
     @edits.has(other)
       == (other == local
@@ -190,7 +239,7 @@ pub fn Entry.add_edit(edit self, local: Edit) {
 }
 
 pub fn Entry.drop_edit(edit self, field: Field) {
-  claim @council == old @council
+  claim @council == old @council and @stamps == old @stamps
   claim every local: Edit {
     @edits.has(local) == ((old @edits).has(local) and local.value.field() != field)
   }
@@ -203,6 +252,10 @@ pub fn Entry.apply(edit self, record: Record) -> List<Conflict> {
   claim changed(old @council, record.change) == @council
   claim every field: Field {
     @council.get(field) == (new_value(record.change, field) else (old @council).get(field))
+  }
+
+  claim every field: Field {
+    @last_change(field) == last_change_after((old self).last_change(field), record, field)
   }
 
   claim every local: Edit {
@@ -247,6 +300,7 @@ pub fn Entry.apply(edit self, record: Record) -> List<Conflict> {
     if new_value(record.change, field) is some(value) { @council.set(value) }
   }
 
+  @stamps.add(record)
   conflicts
 }
 

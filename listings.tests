@@ -1,6 +1,12 @@
+import ./records { Offer }
+
 fn minute(n: u8) -> Moment { Moment.epoch() + 1m * Int(n) }
 
-fn cottage() -> Entry { Entry.new(Offer { address: "1 Mill Lane", price: 400 }) }
+fn cottage() -> Entry {
+  change = Change.listed(Offer { address: "1 Mill Lane", price: 400 })
+  record = Record { sequence: 1, listing_id: "a", at: minute(0), change }
+  Entry.listed_by(record) else panic("that's a new listing")
+}
 
 // The agency raised the price to 500 at minute 10.
 fn edited_cottage() -> Entry {
