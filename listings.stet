@@ -49,6 +49,14 @@ pub type Entry {
     }
   }
 
+  // No edit hides a change that's newer than it, whichever of them reached the book first.
+  // allow(slow-guard): there are only three fields.
+  claim every local in @edits {
+    if @stamps.get(local.value.field()) is some(stamp) and stamp.at > local.at {
+      @council.has(local.value)
+    }
+  }
+
 pub Entry is Json
 
 Status is Json
