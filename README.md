@@ -34,13 +34,15 @@ fn main() {
 | `sync()` | Pulls a batch and commits it. Its report has the records `applied`, the `checkpoint`, the open `notices` and why it stopped. |
 | `pull()` | Returns a batch that's applied but not saved. Look at its `book` and `report`, and then `commit()` or `cancel()` it. Doing neither doesn't compile. |
 | `load()` | Returns the saved book, which has `checkpoint`, `notices`, `listing_ids()`, `listing(id)`, `council_listing(id)` and `edits(id)`. |
-| `edit_listing(id, :price(420_000), Clock.now())` | Saves a local edit of the `:address`, `:price` or `:status`. |
+| `edit_listing(id, :price(420_000), Clock.now())` | Saves a local edit of the `:address`, `:price` or `:status`, unless it's late. |
 | `drop_edit(id, :price)` | Goes back to the council's value. |
 | `dismiss(notices)` | Clears notices, which otherwise stay in the book and in every report. Pass only those that someone has seen. |
 
 **Stopping isn't a failure.** What came before is saved, and `report.stop` is `:caught_up`, `:gap(n)`, `:disputed(n)` (this pull got two different records with that number), `:council_behind(n)` (the feed ends before your checkpoint) or `:outage(why)`. Sync again later.
 
 **A call fails** with `:busy` if someone else saved first, and then it has changed nothing and you can call it again. After `:not_confirmed`, the save either happened in full or not at all. `:not_loaded` means that the book couldn't be read. Each call to the council or the store may take up to 60 s, and the `web.Client` has its own shorter `timeout`.
+
+**A late edit is refused.** A field's *last change* is the highest-numbered applied record that gave it a value. A new listing gives all three, and a sale only the status. An edit is late if that change is dated after it and gave another value, so a tie isn't late. `edit_listing` then fails with a `LateEdit`, which has the `listing_id`, and the `last_change` with its `sequence`, `at` and `value`, so that a person can look and edit again. Nothing is saved, no notice is added, and any earlier edit of the field stays.
 
 **A conflict** has the `record`, your `local` edit and an `outcome`:
 
@@ -50,7 +52,10 @@ fn main() {
 | gives it the same value | no conflict | no conflict |
 | changes another field | `:both_apply` | no conflict |
 
-`FolderStore` rewrites one JSON file at each save, which took half a second with 500,000 listings. To use your own database or transport, implement the `Store` or `Council` port in councilfeed.stet. A book can be written as JSON.
+`FolderStore` rewrites one JSON file at each save, so with 500,000 listings an edit took 0.6 s, and the file was 120 MB. To use your own database or transport, implement the `Store` or `Council` port in councilfeed.stet. A book can be written as JSON.
+
+## Limits
+- A book that was saved before last changes were kept still loads, but doesn't know them. So no edit of a field is late until the council next gives that field a value, and a late edit that's already in the book stays. Once a book has a last change, those earlier versions refuse to load it from a `FolderStore`.
 
 ## Testing your program
 `with councilfeed` gives a test a stand-in council and a store in memory. In a .tests file:
@@ -112,6 +117,7 @@ kill $!
 **A batch,** whether `pull` returns it or `sync` saves it:
 - Its records are numbered from the saved checkpoint without a break, and its checkpoint is the number of the last. So none is applied twice, and none after a gap. Each came from the council, and no page of that pull had a different record with its number.
 - Its listings are the saved ones, changed by those records in order and by nothing else. No other listing appears, goes or changes. A record for a listing that was never listed changes none, and is reported.
+- Each field's last change is the last of those records that gave it a value, or else the one that was saved.
 - It has no new edits, and loses one exactly when a newer record gives that field another value. That's reported in the same book, unless the council's value just before that record was the edit's own.
 - It keeps all the earlier notices, and adds just those that are due, with the outcomes in the table above.
 - If it has no records, as when they're all repeats or beyond a gap, its book is the saved one, and nothing is saved.
@@ -121,7 +127,9 @@ kill $!
 - A pull saves nothing, and nor does canceling its batch. A pull only fails if the book can't be loaded, or if the checkpoint moved during the download.
 - A commit saves the batch's book, with its checkpoint, in one call to the store, and returns the batch's report. If there's anything to save, it succeeds exactly when the store confirms it.
 - A sync's report has the checkpoint and the notices of a book that the store confirmed, or of the one that it loaded if there was nothing to apply. It only fails if its pull or its save does.
-- `edit_listing` and `drop_edit` change the edit of one field of one listing, and `dismiss` removes just the notices that it's given. The other edits and notices, the council's listings and the checkpoint stay as they were. Unless the load fails, the listing is unknown or there are no notices to dismiss, each saves once, and succeeds exactly when the store confirms it.
+- `edit_listing` and `drop_edit` change the edit of one field of one listing, and `dismiss` removes just the notices that it's given. The other edits and notices, the council's listings, their last changes and the checkpoint stay as they were. Unless the load fails, the listing is unknown, the edit is late or there are no notices to dismiss, each saves once, and succeeds exactly when the store confirms it.
+- `edit_listing` fails with `LateEdit` exactly when the edit is late in the book that it loaded. It then gives that listing and that last change, and hasn't tried to save.
+- No book has an edit that hides a newer change, if the book knows of it as that field's last change.
 - Nothing else in the package calls the store's `save`, and each save has the revision after the one that was loaded. A call that fails with `:busy` has either not tried to save, or was told `busy` by the store. A store that can't be read is never taken for an empty one.
 - A listing shows its edits, and the council's values in its other fields.
 - No number in a page or a saved book can make these calls overflow.
@@ -133,11 +141,12 @@ kill $!
 **Where the proofs stop.** Each is about one call, and takes the council's and the store's answers as they come. So they don't show that the council tells the truth or gives two pulls the same record, or that a store of your own keeps the promises in the `Store` port. They assume that your providers don't call the ports or this package themselves, that Stet's libraries are right, and that memory and time don't run out. Most say nothing about a call that panics, is canceled or never ends.
 
 ## What's checked at run time
-- The numbers and prices in a page or a saved book are tested as they're read, and so is that a saved field has no two different edits.
+- The numbers and prices in a page or a saved book are tested as they're read, and so is that a saved field has neither two different edits nor a late one.
 
 ## What's only tested
 - That a save is all or nothing and outlasts a power cut, that the lock is held until the write ends, and that tasks and processes don't overwrite each other. Both stores here are simulated with faults and races.
 - That `FolderStore` reads a book's revision from its file correctly, accepts a good save or load, and refuses a damaged file.
+- That a book from before last changes were kept still loads, with all that it had.
 - That a notice is only added once, which is compared with a plain model. The order of the ids and of new notices.
 - That a download ends, even if the feed keeps growing.
 - Reading the feed over HTTP, the wording of notices and reasons, the stand-ins and the demo.

@@ -44,6 +44,16 @@ UnknownListing is Shown {
   fn text(self) -> Text { "the council hasn't listed {@listing_id}" }
 }
 
+// The edit was refused, because the council gave its field another value after it was made.
+pub data LateEdit { listing_id: Text, last_change: LastChange }
+
+LateEdit is Shown {
+  fn text(self) -> Text {
+    LastChange { sequence, at, value } = @last_change
+    "our edit of {@listing_id} is older than record {sequence} ({value} at {at}), so it wasn't saved"
+  }
+}
+
 pub fn Book.new() -> Book {
   Book { revision: 0, checkpoint: 0, notices: [], entries: Map() }
 }
@@ -98,14 +108,27 @@ internal spec fn Book.is_next_revision_of(self, earlier: Book) -> Bool {
   @revision == earlier.revision + 1 and identical(self, Book { ..earlier, revision: @revision })
 }
 
-internal fn Book.add_edit(edit self, listing_id: Str, local: Edit) fails UnknownListing {
-  claim succeeds == ((old self).council_listing(listing_id) is not none)
+internal fn Book.add_edit(edit self, listing_id: Str, local: Edit) fails UnknownListing | LateEdit {
+  claim succeeds == (old self).accepts(listing_id, local)
+  claim if fails { identical(self, old self) }
   claim if succeeds {
     @follows_edit(old self, listing_id, local.value.field(), local)
   }
 
   edit entry = @entries.get(listing_id) else fail UnknownListing { listing_id }
+  if entry.newer_change(local) is some(last_change) { fail LateEdit { listing_id, last_change } }
   entry.add_edit(local)
+}
+
+internal spec fn Book.accepts(self, listing_id: Str, local: Edit) -> Bool {
+  @council_listing(listing_id) is not none and not @is_late(listing_id, local)
+}
+
+// Whether the last change of the edit's field is dated after the edit, and gave another value.
+internal spec fn Book.is_late(self, listing_id: Str, local: Edit) -> Bool {
+  @last_change(listing_id, local.value.field()) is some(change)
+    and change.at > local.at
+    and change.value != local.value
 }
 
 internal fn Book.drop_edit(edit self, listing_id: Str, field: Field) fails UnknownListing {

@@ -50,10 +50,12 @@ test "a listing far beyond a gap waits too" {
 }
 
 test "a repeat doesn't undo a later record or raise a conflict" {
-  var book = book_after(history())
+  // The last price is backdated, so that an edit can be older than record 3 without being late.
+  records = history() + [Record { ..change_of(5, "mill", :repriced(370)), at: minute(0) }]
+  var book = book_after(records)
   book.add_edit("mill", Edit { value: :price(500), at: minute(each(1, 9)) })
   earlier = copy book
-  expect book.apply(history()).is_empty()
+  expect book.apply(records).is_empty()
   expect book == earlier
 }
 

@@ -23,11 +23,13 @@ pub type Status = listings.Status
 pub type Field = listings.Field
 pub type Value = listings.Value
 pub type Edit = listings.Edit
+pub type LastChange = listings.LastChange
 pub type Conflict = listings.Conflict
 pub type Outcome = listings.Outcome
 pub type Book = books.Book
 pub type Notice = books.Notice
 pub type UnknownListing = books.UnknownListing
+pub type LateEdit = books.LateEdit
 
 // `latest` is the highest number that the council has given out. Without it, a gap at the end of
 // the feed would look the same as being up to date.
@@ -194,18 +196,30 @@ pub fn Batch.commit(take self) -> Report fails StoreError uses Store {
 // Leaves the saved book as it was, so the next pull gets the same records.
 pub fn Batch.cancel(take self) uses nothing { Batch { .. } = take self }
 
-// Saves an edit that the agency made at the time `at`. It isn't sent to the council.
-pub fn edit_listing(listing_id: Str, value: Value, at: Moment) fails StoreError | UnknownListing
-    uses Store {
+// Saves an edit that the agency made at the time `at`. It isn't sent to the council. It's refused
+// if the field's last change is dated after `at`, and gave another value.
+pub fn edit_listing(listing_id: Str, value: Value, at: Moment)
+    fails StoreError | UnknownListing | LateEdit uses Store {
   claim before Store.save(next) {
     last load() returned saved
       and next.revision == saved.revision + 1
       and next.follows_edit(saved, listing_id, value.field(), Edit { value, at })
   }
 
-  claim Store.save.calls.size == if loaded_book_has(listing_id) { 1 } else { 0 }
+  claim Store.save.calls.size
+    == if loaded_book_accepts(listing_id, Edit { value, at }) { 1 } else { 0 }
   claim succeeds == Store.save returned :saved
   claim if fails :busy { changed_nothing() }
+
+  // Just the late edits are refused as late, each with the change that it would have hidden.
+  claim (fails LateEdit(_))
+    == (last load() returned saved and saved.is_late(listing_id, Edit { value, at }))
+  claim if fails LateEdit(refusal) {
+    Store.save never called
+      and refusal.listing_id == listing_id
+      and last load() returned saved
+      and saved.last_change(listing_id, value.field()) == refusal.last_change
+  }
 
   var book = load()
   book.add_edit(listing_id, Edit { value, at })
@@ -231,6 +245,10 @@ pub fn drop_edit(listing_id: Str, field: Field) fails StoreError | UnknownListin
 
 spec fn loaded_book_has(listing_id: Str) -> Bool {
   last load() returned saved and saved.council_listing(listing_id) is not none
+}
+
+spec fn loaded_book_accepts(listing_id: Str, local: Edit) -> Bool {
+  last load() returned saved and saved.accepts(listing_id, local)
 }
 
 // Removes notices that someone has seen. It changes no listing.

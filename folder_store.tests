@@ -1,7 +1,7 @@
 import sim
 import system { FakeDisk }
 import tasks
-import ./councilfeed { Council, Offer, StandInCouncil }
+import ./councilfeed { Council, LastChange, LateEdit, Offer, StandInCouncil }
 
 with Council = StandInCouncil.new(), Fs, Disk, FileInfo, FileControl = FakeDisk.new()
 
@@ -38,6 +38,22 @@ test "the checkpoint, the edits and the conflicts outlast a power cut" {
   book = load()
   expect book.checkpoint == 2 and book.listing("mill")?.price == 420
   expect book.notices.size == 1 and book.notices == report.notices
+}
+
+test "a late edit is refused after a restart, and leaves the file as it was" {
+  publish_house("mill")
+  Council.publish("mill", :sold(375), minute(2) + 1us)
+  _ = sync()
+  Disk.restart(0)
+  saved = copy Fs.files["agency/book.json"]
+
+  with Store = new_store() {
+    expect councilfeed.edit_listing("mill", :status(:for_sale), minute(2)) fails LateEdit(refusal)
+      and refusal.last_change
+        == LastChange { sequence: 2, at: minute(2) + 1us, value: :status(:sold(375)) }
+  }
+
+  expect Fs.files["agency/book.json"] == saved
 }
 
 test "a book that was saved without last changes loses nothing, and learns each as it comes" {

@@ -233,8 +233,15 @@ pub fn Entry.listing(self) -> Listing {
   listing
 }
 
+// Returns the last change of the edit's field, if that makes the edit late. A tie isn't late.
+pub fn Entry.newer_change(self, local: Edit) -> LastChange? {
+  change = try @last_change(local.value.field())
+  if change.at > local.at and change.value != local.value { change } else { none }
+}
+
 // The new edit takes the place of any earlier one of the same field.
 pub fn Entry.add_edit(edit self, local: Edit) {
+  proved require @newer_change(local) is none
   claim @council == old @council and @stamps == old @stamps
   claim every other: Edit {
     @edits.has(other)

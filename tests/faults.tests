@@ -86,6 +86,27 @@ test "an edit that was confirmed survives the syncs and edits around it" {
   }
 }
 
+test "an old edit that races the sync of a sale is refused or reported, and never hides it" {
+  publish_houses()
+  _ = councilfeed.sync()
+  Council.publish("1", :sold(90), minute(30))
+
+  confirmed = simulate(only: [], () => tasks.map_index(3, task => {
+    match task {
+      0 => councilfeed.edit_listing("1", :status(:withdrawn), minute(20))
+      else => _ = councilfeed.sync()
+    } catch councilfeed.StoreError(:busy) | councilfeed.LateEdit(_) {
+      return false
+    }
+
+    true
+  }))
+
+  expect councilfeed.sync().checkpoint == 6
+  expect councilfeed.load().listing("1")?.status == :sold(90)
+  expect noticed_records() == if confirmed[0] { [6] } else { [] }
+}
+
 // Returns the numbers of the records that the saved notices are about.
 fn noticed_records() -> List<Int> {
   councilfeed.load().notices.map(notice => match notice {

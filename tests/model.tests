@@ -1,6 +1,8 @@
 // Runs generated steps on the package and on a plain model of its rules, and compares the two.
 
-import councilfeed { Change, Council, Field, Notice, Offer, Order, Outcome, Price, Value }
+import councilfeed {
+  Change, Council, Field, LastChange, LateEdit, Notice, Offer, Order, Outcome, Price, Value,
+}
 
 with councilfeed
 
@@ -160,10 +162,16 @@ fn take_step(edit model: Model, step: Step) {
 
 fn type_in(edit model: Model, house: House, typed: Typed, minute: Minute) {
   (field, value) = value_of(typed)
-  (_, changed, theirs) = model.last_change(house, field) else panic("a listing sets each field")
+  (sequence, changed, theirs) =
+    model.last_change(house, field) else panic("a listing sets each field")
   if changed > minute and theirs != value {
     earlier = councilfeed.load()
-    expect councilfeed.edit_listing(house.name, value, moment(minute)) fails _
+    expect councilfeed.edit_listing(house.name, value, moment(minute)) fails LateEdit(refusal)
+      and refusal == LateEdit {
+        listing_id: house.name,
+        last_change: LastChange { sequence, at: moment(changed), value: theirs },
+      }
+
     expect councilfeed.load() == earlier
   } else {
     councilfeed.edit_listing(house.name, value, moment(minute))
