@@ -86,6 +86,13 @@ test "a change to a listing that was never listed is reported, and holds nothing
   expect "{book.notices[0]}" == "record 1 (withdrawn) is for barn, which isn't listed"
 }
 
+test "a line feed or an escape character in an id can't break a notice" {
+  stray = change_of(2, "x\ny\u{1b}é", :withdrawn)
+  book = book_after([history()[0], stray])
+  expect book.notices is [:unknown_listing(record)] and record.listing_id == "x\ny\u{1b}é"
+  expect "{book.notices[0]}" == `record 2 (withdrawn) is for x\ny\u{1b}é, which isn't listed`
+}
+
 test "only a listing that the council has listed can be edited" {
   var book = Book.new()
   local = Edit { value: :price(500), at: minute(1) }

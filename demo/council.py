@@ -1,6 +1,6 @@
 """A small council for the demo to call. It stops by itself after ten minutes.
 
-    python3 demo/council.py [--port N] [--hold-back N] [--extra-listings N]
+    python3 demo/council.py [--port N] [--hold-back N] [--extra-listings N] [--odd-text]
 """
 import argparse
 import http.server
@@ -14,6 +14,7 @@ parser = argparse.ArgumentParser()
 parser.add_argument("--port", type=int, default=8047)
 parser.add_argument("--hold-back", type=int, help="leave a gap in place of this record")
 parser.add_argument("--extra-listings", type=int, default=0, help="list and reprice this many more")
+parser.add_argument("--odd-text", action="store_true", help="add records with control characters")
 options = parser.parse_args()
 
 changes = [
@@ -22,6 +23,9 @@ changes = [
     ("mill", {"repriced": 380000}),
     ("quay", {"sold": 690000}),
 ]
+if options.odd_text:
+    changes.append(("old\nbarn", {"listed": {"address": "3 Farm\tRoad\x1b[2J", "price": 90000}}))
+    changes.append(("x\ny\x1bé", "withdrawn"))
 for n in range(options.extra_listings):
     changes.append((f"high-{n}", {"listed": {"address": f"{n} High Street", "price": 300000}}))
     changes.append((f"high-{n}", {"repriced": 290000}))

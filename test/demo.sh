@@ -72,3 +72,15 @@ start_council
 "$work/demo" sync > /dev/null
 expect 0 "conflict on mill: our price 430000.00 was kept over record 3 (repriced to 380000.00)" dismiss
 expect 0 "" dismiss
+
+# The council's text can't break a line or reach the terminal, and its ids still work as they came.
+DATA="$work/odd"
+start_council --odd-text
+expect 0 "applied 6, checkpoint 6, caught up
+record 6 (withdrawn) is for x\\ny\\u{1b}é, which isn't listed" sync
+expect 0 "" price "$(printf 'old\nbarn')" 95000
+expect 0 'mill: 1 Mill Lane, 380000.00, for sale
+quay: 2 Quay Street, 700000.00, sold for 690000.00
+old\nbarn: 3 Farm\u{9}Road\u{1b}[2J, 95000.00, for sale' list
+expect 1 "" price "$(printf 'x\ny\033é')" 95000 2> "$work/error"
+printf '%s\n' "error: the council hasn't listed x\\ny\\u{1b}é" | diff - "$work/error"
