@@ -37,6 +37,7 @@ fn main() {
 | `edit_listing(id, :price(420_000), Clock.now())` | Saves a local edit of the `:address`, `:price` or `:status`, unless it's late. |
 | `drop_edit(id, :price)` | Goes back to the council's value. |
 | `dismiss(notices)` | Clears notices, which otherwise stay in the book and in every report. Pass only those that someone has seen. |
+| `printable(text)` | Makes an id or an address safe to print, in the way that a notice does. |
 
 **Stopping isn't a failure.** What came before is saved, and `report.stop` is `:caught_up`, `:gap(n)`, `:disputed(n)` (this pull got two different records with that number), `:council_behind(n)` (the feed ends before your checkpoint) or `:outage(why)`. Sync again later.
 
@@ -51,6 +52,8 @@ fn main() {
 | gives the field another value | `:edit_kept` | `:edit_replaced`, with no conflict if the council already had your value |
 | gives it the same value | no conflict | no conflict |
 | changes another field | `:both_apply` | no conflict |
+
+**Ids and addresses** are saved, and given to your program, exactly as the council sent them. In the wording of a notice or an error, a line feed in one is shown as `\n`, and any other control character (U+0000 to U+001F, and U+007F to U+009F) by its number, as in `\u{1b}`. If you print one yourself, pass it through `printable`, as the demo's list does.
 
 `FolderStore` rewrites one JSON file at each save, so with 500,000 listings an edit took 0.6 s, and the file was 120 MB. To use your own database or transport, implement the `Store` or `Council` port in councilfeed.stet. A book can be written as JSON.
 
@@ -149,4 +152,4 @@ kill $!
 - That a book from before last changes were kept still loads, with all that it had.
 - That a notice is only added once, which is compared with a plain model. The order of the ids and of new notices.
 - That a download ends, even if the feed keeps growing.
-- Reading the feed over HTTP, the wording of notices and reasons, the stand-ins and the demo.
+- Reading the feed over HTTP, the wording of notices, errors and reasons (including their control characters), the stand-ins and the demo.

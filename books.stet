@@ -9,6 +9,7 @@ import ./listings {
   new_value,
 }
 import ./records { Checkpoint, Record, is_undisputed, runs_on, unbroken_run }
+import ./wording { printable }
 
 // Something that a person at the agency should look at.
 pub type Notice =
@@ -21,8 +22,7 @@ Notice is Shown {
   fn text(self) -> Text {
     match self {
       :conflict(conflict) => conflict.text()
-      :unknown_listing(record) =>
-        "record {record.sequence} ({record.change}) is for {record.listing_id}, which isn't listed"
+      :unknown_listing(record) => "record {record.sequence} ({record.change}) is for {printable(record.listing_id)}, which isn't listed"
     }
   }
 }
@@ -41,7 +41,7 @@ pub Book is Json { is_saved = true }
 pub data UnknownListing { listing_id: Text }
 
 UnknownListing is Shown {
-  fn text(self) -> Text { "the council hasn't listed {@listing_id}" }
+  fn text(self) -> Text { "the council hasn't listed {printable(@listing_id)}" }
 }
 
 // The edit was refused, because the council gave its field another value after it was made.
@@ -50,7 +50,7 @@ pub data LateEdit { listing_id: Text, last_change: LastChange }
 LateEdit is Shown {
   fn text(self) -> Text {
     LastChange { sequence, at, value } = @last_change
-    "our edit of {@listing_id} is older than record {sequence} ({value} at {at}), so it wasn't saved"
+    "our edit of {printable(@listing_id)} is older than record {sequence} ({value} at {at}), so it wasn't saved"
   }
 }
 

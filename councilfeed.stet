@@ -9,6 +9,7 @@ import json { Json }
 import ./books
 import ./listings
 import ./records { is_undisputed, runs_on, unbroken_run }
+import ./wording
 
 pub type Money = records.Money
 
@@ -30,6 +31,9 @@ pub type Book = books.Book
 pub type Notice = books.Notice
 pub type UnknownListing = books.UnknownListing
 pub type LateEdit = books.LateEdit
+
+// Returns an id or an address as a notice shows it, with its control characters spelled out.
+pub fn printable(text: Str) -> Text { wording.printable(text) }
 
 // `latest` is the highest number that the council has given out. Without it, a gap at the end of
 // the feed would look the same as being up to date.

@@ -2,6 +2,7 @@
 
 import json { Json }
 import ./records { Change, Price, Record, Sequence }
+import ./wording { printable }
 
 pub type Status = for_sale | withdrawn | sold(Price)
 
@@ -76,7 +77,7 @@ Value is Json
 Value is Shown {
   fn text(self) -> Text {
     match self {
-      :address(address) => "address {address}"
+      :address(address) => "address {printable(address)}"
       :price(price) => "price {price}"
       :status(status) => "status {status}"
     }
@@ -93,7 +94,7 @@ Conflict is Shown {
       :both_apply => "was set without knowing of"
     }
 
-    "conflict on {@record.listing_id}: our {@local.value} {verdict} record {@record.sequence} ({@record.change})"
+    "conflict on {printable(@record.listing_id)}: our {@local.value} {verdict} record {@record.sequence} ({@record.change})"
   }
 }
 

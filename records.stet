@@ -1,6 +1,7 @@
 // The council's numbered change records, and which of them may be applied next.
 
 import json { Json }
+import ./wording { printable }
 
 // A record's number. The council gives its first record 1, and each later one the next number.
 pub type Sequence = Int where it >= 1
@@ -18,7 +19,7 @@ Change is Json
 Change is Shown {
   fn text(self) -> Text {
     match self {
-      :listed(offer) => "{offer.address} listed at {offer.price}"
+      :listed(offer) => "{printable(offer.address)} listed at {offer.price}"
       :repriced(price) => "repriced to {price}"
       :withdrawn => "withdrawn"
       :sold(price) => "sold for {price}"

@@ -2,7 +2,7 @@
 // folder for the listings.
 
 import cli
-import councilfeed { Council, Notice, Price, Store }
+import councilfeed { Council, Notice, Price, Store, printable }
 import grants
 import settings
 import web
@@ -70,6 +70,8 @@ fn print_listings() {
   book = councilfeed.load()
   for id in book.listing_ids() {
     listing = book.listing(id) else panic("each id has a listing")
-    Console.print("{id}: {listing.address}, {listing.price}, {listing.status}")
+    Console.print(
+      "{printable(id)}: {printable(listing.address)}, {listing.price}, {listing.status}"
+    )
   }
 }
