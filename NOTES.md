@@ -1,16 +1,5 @@
 # Notes
 
-## Open questions
-- **Who wins when an edit and a change have the same time?** The spec only protects a newer edit. A tie counts as newer here, since that loses nothing.
-- **What happens to an older edit that disagrees?** The council's value replaces it, and that's reported as a conflict too, unless the council already had the edit's value. That covers an edit that only repeated the council's value, though the spec asks for any that disagrees.
-- **Is a newer edit a conflict if the change says the same thing?** Not here, since there's nothing to settle. The edit is kept.
-- **Is it one if the change is to another field of the listing?** It is here, since the edit was made without knowing of the change. Both take effect.
-- **What if a record changes a listing that the council never listed?** Stopping would block the feed for good. So the record counts as applied, changes no listing, and is reported.
-- **What if two pulls get different records under one number?** Only the pages of one pull are compared, since the book keeps neither the applied records nor a dispute. So the first pull that gets just one version applies it, and another version that comes later is ignored without a notice.
-- **What if the council starts its numbers again?** Syncs stop with `:council_behind` until the new feed passes the checkpoint, and then carry on from there, without the new feed's earlier records. The feed has nothing that tells one numbering from another.
-- **Should a missing book be an error?** A missing file or folder, or a link to one, is taken for a new store. So if the file is lost, a sync rebuilds the listings without the edits and notices, and doesn't say so. The alternative is a separate call that creates the store.
-- **Should odd text from the council be refused or cleaned?** Refusing it would block the feed, so it's kept. Control characters reach a notice's text as they are. Half a surrogate pair is read as U+FFFD, so two ids that differ only there become one listing.
-
 ## Rules that must always hold
 1. The records that are applied run on from the saved checkpoint without a break.
 2. Nothing after a gap is applied until the gap is filled.
@@ -27,9 +16,17 @@
 - A price is an exact amount with two decimal places, and isn't negative. The feed has no currencies.
 - A new listing under an id that's already in use puts that listing back on the market, with the new address and price.
 - A price change doesn't put a withdrawn or sold listing back on the market. A sale has its own price, and leaves the asking price as it was.
+- A record that changes a listing that the council never listed counts as applied, changes no listing, and is reported.
+- An edit with the same time as a change counts as the newer one.
+- An older edit that disagrees with an incoming change gives way, and that's reported as a conflict. If the council already had the edit's value, as when the edit only repeated it, it gives way with no conflict.
+- A newer edit is kept with no conflict if the change says the same thing.
+- A newer edit is a conflict if the change is to another field of the listing, and both take effect.
+- An edit is refused as late if its field's last change is dated after it and gave another value. A record that repeats a field's value is still its last change.
 - Only a listing that the council has listed can be edited. Edits aren't sent to the council.
 - A second edit of a field takes the place of the first, whatever their times, unless it's refused as late.
 - Dismissing a conflict leaves the edit in place.
 - A pull stops once it has what the council had published at its first page. Records after a gap or a dispute aren't kept, and are asked for again.
 - Listing ids come in the order that the council first listed them.
+- Odd text from the council is kept, and never blocks the feed. The control characters in an id or an address are spelled out in notices, errors and the demo's list. Nothing else is, so a backslash is shown as it is.
+- The limits in README.md stand: separate pulls aren't compared, a feed that starts its numbers again can't be told from the old one, a missing book is taken for a new one, and half a surrogate pair is read as U+FFFD.
 - A saved file that's damaged, or has a field that this version doesn't know, can't be loaded. It's never taken for an empty book.

@@ -59,6 +59,10 @@ fn main() {
 
 ## Limits
 - A book that was saved before last changes were kept still loads, but doesn't know them. So no edit of a field is late until the council next gives that field a value, and a late edit that's already in the book stays. Once a book has a last change, those earlier versions refuse to load it from a `FolderStore`.
+- Separate pulls aren't compared. If two get different records under one number, the first pull that gets just one version applies it, and a version that comes later is ignored without a notice.
+- A feed that starts its numbers again can't be told from the old one. Syncs stop with `:council_behind` until it reaches the checkpoint, and then carry on from there, without its earlier records.
+- A missing book is taken for a new one. So if the file or its folder is lost, a sync rebuilds the listings without the edits and notices, and doesn't say so.
+- Half a surrogate pair in the feed is read as U+FFFD, so two ids that differ only there become one listing.
 
 ## Testing your program
 `with councilfeed` gives a test a stand-in council and a store in memory. In a .tests file:
