@@ -1,5 +1,8 @@
 # Notes
 
+## Open questions
+- Which HTTP status comes with `"stale"` or a refusal? The ticket gives none, so an answer only counts with a 2xx status, as a page does. If the council uses 409 or 422, those listings are unconfirmed, and each send stops at the first of them.
+
 ## Rules that must always hold
 1. The records that are applied run on from the saved checkpoint without a break.
 2. Nothing after a gap is applied until the gap is filled.
@@ -9,6 +12,11 @@
 6. An edit never hides its field's last change if that change is newer, unless the book is too old to know of it.
 7. A refused edit changes nothing.
 8. Every book that an earlier version loaded still loads, and loses nothing.
+9. With a council that keeps its rules, a send never overwrites a record that our book hasn't applied. So sending again, after a lost answer or from two programs at once, never publishes a change twice.
+10. Only values that our listing shows are sent, and nothing for a held listing.
+11. A send never changes the checkpoint, a listing or an edit.
+12. Nothing but a send ever sends, and a program that never sends needs no permission or connection for it.
+13. Saving a refusal loses nothing that was saved during the send.
 
 ## Other rules
 - Records are numbered from 1, and a new copy's checkpoint is 0.
@@ -22,11 +30,18 @@
 - A newer edit is kept with no conflict if the change says the same thing.
 - A newer edit is a conflict if the change is to another field of the listing, and both take effect.
 - An edit is refused as late if its field's last change is dated after it and gave another value. A record that repeats a field's value is still its last change.
-- Only a listing that the council has listed can be edited. Edits aren't sent to the council.
+- Only a listing that the council has listed can be edited.
 - A second edit of a field takes the place of the first, whatever their times, unless it's refused as late.
 - Dismissing a conflict leaves the edit in place.
 - A pull stops once it has what the council had published at its first page. Records after a gap or a dispute aren't kept, and are asked for again.
 - Listing ids come in the order that the council first listed them.
-- Odd text from the council is kept, and never blocks the feed. The control characters in an id or an address are spelled out in notices, errors and the demo's list. Nothing else is, so a backslash is shown as it is.
+- Odd text from the council is kept, and never blocks the feed. The control characters in an id, an address or a send's reason are spelled out in notices, errors, a send's report and the demo's lists. Nothing else is, so a backslash is shown as it is.
 - The limits in README.md stand: separate pulls aren't compared, a feed that starts its numbers again can't be told from the old one, a missing book is taken for a new one, and half a surrogate pair is read as U+FFFD.
 - A saved file that's damaged, or has a field that this version doesn't know, can't be loaded. It's never taken for an empty book.
+- An edit is pending if its value differs from the council's in the book. An edit that the council has accepted stays pending until a sync brings its record.
+- A send works from the book as it was at its start, and makes at most one request for each listing with pending edits. After one that's unconfirmed it makes no more, and a later listing that needed none is still reported as held or unsendable.
+- A conflict or a refusal holds its listing until it's dismissed, whichever field it's about. A notice of a record for a listing that wasn't listed holds nothing.
+- The address of a sold or withdrawn listing isn't sent.
+- A send saves its refusals together, after its last request. One that's the same as an open notice isn't added again, and if there's no new one, nothing is saved.
+- A request that's both stale and for a listing that the stand-in refuses is answered as stale. The stand-in refuses a request with no changes.
+- The demo's `send` exits with 1 if it can't load the book, as its other commands do.
