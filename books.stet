@@ -54,6 +54,13 @@ LateEdit is Shown {
   }
 }
 
+// An edit whose value differs from the council's in the book.
+pub data PendingEdit { listing_id: Text, local: Edit }
+
+PendingEdit is Shown {
+  fn text(self) -> Text { "{printable(@listing_id)}: {@local.value}" }
+}
+
 pub fn Book.new() -> Book {
   Book { revision: 0, checkpoint: 0, notices: [], entries: Map() }
 }
@@ -89,6 +96,29 @@ pub fn Book.council_listing(self, listing_id: Str) -> Listing? { @entries.get(li
 pub fn Book.edits(self, listing_id: Str) -> List<Edit> {
   entry = @entries.get(listing_id) else return []
   entry.edits
+}
+
+// Returns them in the order of the ids, and then by address, price and status.
+pub fn Book.pending_edits(self) -> List<PendingEdit> {
+  claim every pending: PendingEdit {
+    result.has(pending) == @is_pending(pending.listing_id, pending.local)
+  }
+
+  var pending = List<PendingEdit>()
+  for listing_id, entry in @entries {
+    invariant every found: PendingEdit {
+      pending.has(found)
+        == (not _rest.has(found.listing_id) and @is_pending(found.listing_id, found.local))
+    }
+
+    pending.append(entry.pending_edits().map(local => PendingEdit { listing_id, local }))
+  }
+
+  pending
+}
+
+spec fn Book.is_pending(self, listing_id: Str, local: Edit) -> Bool {
+  @has_edit(listing_id, local) and @council_listing(listing_id)?.has(local.value) == false
 }
 
 internal fn Book.last_change(self, listing_id: Str, field: Field) -> LastChange? {

@@ -110,6 +110,35 @@ test "the ids stay in the order that the council first listed them" {
   expect book.listing_ids() == ["mill", "quay", "barn"]
 }
 
+fn pending_wordings(book: Book) -> List<Text> { book.pending_edits().map(pending => "{pending}") }
+
+test "pending edits come by listing, and then by address, price and status" {
+  barn = change_of(5, "barn", :listed(Offer { address: "3 Farm Road", price: 90 }))
+  var book = book_after(history() + [barn])
+  book.add_edit("barn", Edit { value: :price(95), at: minute(6) })
+  book.add_edit("mill", Edit { value: :status(:sold(410)), at: minute(7) })
+  book.add_edit("mill", Edit { value: :price(420), at: minute(8) })
+  book.add_edit("mill", Edit { value: :address("1a Mill Lane"), at: minute(9) })
+  expect pending_wordings(book) == [
+    "mill: address 1a Mill Lane",
+    "mill: price 420.00",
+    "mill: status sold for 410.00",
+    "barn: price 95.00",
+  ]
+}
+
+test "an edit is pending just while the council has another value" {
+  var book = book_after(history())
+  book.add_edit("mill", Edit { value: :price(380), at: minute(9) })
+  expect book.pending_edits().is_empty()
+
+  _ = book.apply([change_of(5, "mill", :repriced(370))])
+  expect pending_wordings(book) == ["mill: price 380.00"]
+
+  _ = book.apply([change_of(6, "mill", :repriced(380))])
+  expect book.pending_edits().is_empty()
+}
+
 // Returns the numbers of the last changes of mill's address, price and status.
 fn last_changes(changes: [Change]) -> List<Int> {
   book = book_after(List.filled_by(changes.size, i => change_of(i + 1, "mill", changes[i])))

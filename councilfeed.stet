@@ -29,6 +29,7 @@ pub type Conflict = listings.Conflict
 pub type Outcome = listings.Outcome
 pub type Book = books.Book
 pub type Notice = books.Notice
+pub type PendingEdit = books.PendingEdit
 pub type UnknownListing = books.UnknownListing
 pub type LateEdit = books.LateEdit
 

@@ -234,6 +234,21 @@ pub fn Entry.listing(self) -> Listing {
   listing
 }
 
+// Returns the edits whose values differ from the council's, in the order address, price, status.
+pub fn Entry.pending_edits(self) -> List<Edit> {
+  claim every local: Edit {
+    result.has(local) == (@edits.has(local) and not @council.has(local.value))
+  }
+
+  var pending = List<Edit>()
+  for field in Field.all {
+    local = @edits.first_where(local => local.value.field() == field) else continue
+    if not @council.has(local.value) { pending.push(local) }
+  }
+
+  pending
+}
+
 // Returns the last change of the edit's field, if that makes the edit late. A tie isn't late.
 pub fn Entry.newer_change(self, local: Edit) -> LastChange? {
   change = try @last_change(local.value.field())

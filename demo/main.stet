@@ -17,6 +17,7 @@ type Command =
   | list                            // show the listings
   | price(id: Text, amount: Price)  // change a listing's price here
   | revert(id: Text)                // go back to the council's price
+  | pending                         // show the edits that the council doesn't have
   | dismiss                         // show the notices and clear them
 
 Agency is cli.Cli { command as "COMMAND" }
@@ -33,6 +34,7 @@ fn main() -> u8 {
       :list => print_listings()
       :price(id, amount) => councilfeed.edit_listing(id, :price(amount), Clock.now())
       :revert(id) => councilfeed.drop_edit(id, :price)
+      :pending => print_pending_edits()
       :dismiss => dismiss_notices()
     }
   }
@@ -64,6 +66,10 @@ fn dismiss_notices() {
 
 fn print_notices(notices: [Notice]) {
   for notice in notices { Console.print(notice.text()) }
+}
+
+fn print_pending_edits() {
+  for pending in councilfeed.load().pending_edits() { Console.print(pending.text()) }
 }
 
 fn print_listings() {

@@ -47,7 +47,9 @@ conflict on mill: our price 420000.00 was kept over record 3 (repriced to 380000
 expect 0 "mill: 1 Mill Lane, 420000.00, for sale
 quay: 2 Quay Street, 700000.00, sold for 690000.00" list
 
+expect 0 "mill: price 420000.00" pending
 expect 0 "" revert mill
+expect 0 "" pending
 expect 0 "conflict on mill: our price 420000.00 was kept over record 3 (repriced to 380000.00)" dismiss
 expect 0 "applied 0, checkpoint 4, caught up" sync
 expect 0 "mill: 1 Mill Lane, 380000.00, for sale
@@ -82,5 +84,6 @@ expect 0 "" price "$(printf 'old\nbarn')" 95000
 expect 0 'mill: 1 Mill Lane, 380000.00, for sale
 quay: 2 Quay Street, 700000.00, sold for 690000.00
 old\nbarn: 3 Farm\u{9}Road\u{1b}[2J, 95000.00, for sale' list
+expect 0 'old\nbarn: price 95000.00' pending
 expect 1 "" price "$(printf 'x\ny\033é')" 95000 2> "$work/error"
 printf '%s\n' "error: the council hasn't listed x\\ny\\u{1b}é" | diff - "$work/error"

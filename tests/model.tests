@@ -83,6 +83,32 @@ fn Model.last_change(self, house: House, field: Field) -> (Int, Minute, Value)? 
   none
 }
 
+// Returns the houses in the order that the applied records first listed them.
+fn Model.houses(self) -> List<House> {
+  var houses = List<House>()
+  for (house, news, _) in @feed[..@checkpoint] {
+    if news is :listed(_) { houses.push_unique(house) }
+  }
+
+  houses
+}
+
+fn Model.pending(self, house: House, field: Field) -> Value? {
+  (mine, _) = try @edits.get((house, field))
+  if @council.get((house, field)) == mine { none } else { mine }
+}
+
+fn Model.pending_edits(self) -> List<(Text, Value)> {
+  var pending = List<(Text, Value)>()
+  for house in @houses() {
+    for field in [Field.address, :price, :status] {
+      if @pending(house, field) is some(mine) { pending.push((house.name, mine)) }
+    }
+  }
+
+  pending
+}
+
 fn Model.sync(edit self) {
   while @checkpoint < @feed.size and not @held_back.has(@checkpoint + 1) {
     (house, news, minute) = copy @feed[@checkpoint]
@@ -205,6 +231,8 @@ fn expect_same(model: Model) {
   }
 
   expect book.notices.map(summary).sorted() == model.notices.sorted()
+  expect book.pending_edits().map(pending => (pending.listing_id, pending.local.value))
+    == model.pending_edits()
 }
 
 test "the package agrees with a plain model" (
