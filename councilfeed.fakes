@@ -3,12 +3,12 @@
 import random
 import sim
 
-with Council = replaceable(StandInCouncil.new()), Store = replaceable(MemoryStore.new())
+with Council, Inbox = replaceable(StandInCouncil.new()), Store = replaceable(MemoryStore.new())
 
 pub type Order = in_order | reversed | shuffled(seed: u64)
 
 // A council that behaves well until a test tells it not to. Inside `simulate`, it also goes down
-// and loses records by itself.
+// and loses records and answers by itself.
 pub shared type StandInCouncil {
   // How many numbers each page covers.
   pub page_size: Int where it >= 1 = 100,
@@ -19,9 +19,15 @@ pub shared type StandInCouncil {
   // The order of the records in each page.
   pub order: Order = :in_order,
 
+  // The date of the records that it makes from requests. If it's none, that's the clock's time.
+  pub date: Moment? = none,
+
   published: List<Record> = [],
+  last_numbers: Map<Text, Int> = Map(),
   held_back: Set<Int> = Set(),
   pages_before_outage: Size? = none,
+  refusal_reasons: Map<Text, Text> = Map(),
+  loses_next_answer: Bool = false,
 }
 
 pub fn StandInCouncil.new() -> StandInCouncil { StandInCouncil {} }
@@ -29,6 +35,7 @@ pub fn StandInCouncil.new() -> StandInCouncil { StandInCouncil {} }
 // Adds a record to the feed, under the next number.
 pub fn StandInCouncil.publish(edit self, listing_id: Str, change: Change, at: Moment) {
   @published.push(Record { sequence: @published.size + 1, listing_id, at, change })
+  @last_numbers[listing_id] = @published.size
 }
 
 // Leaves a gap in place of this record until it's released. It needn't be published yet.
@@ -45,12 +52,23 @@ pub fn StandInCouncil.go_down(edit self, after_pages: Size = 0) {
 
 pub fn StandInCouncil.come_back(edit self) { @pages_before_outage = none }
 
+// Refuses each request for this listing that isn't stale, until it's allowed again.
+pub fn StandInCouncil.refuse(edit self, listing_id: Str, reason: Str) {
+  @refusal_reasons[listing_id] = reason
+}
+
+pub fn StandInCouncil.allow(edit self, listing_id: Str) {
+  _ = @refusal_reasons.swap_remove(listing_id)
+}
+
+// Publishes the changes of the next request that it accepts, and then fails that call.
+pub fn StandInCouncil.lose_next_answer(edit self) { @loses_next_answer = true }
+
+fn StandInCouncil.is_down(self) -> Bool { @pages_before_outage == 0 or sim.should_fail("council") }
+
 pub StandInCouncil is Council {
   fn records_after(edit self, checkpoint: Checkpoint) -> Council.records_after {
-    if @pages_before_outage == 0 or sim.should_fail("council") {
-      return :failed("the council is down")
-    }
-
+    if @is_down() { return :failed("the council is down") }
     if @pages_before_outage is some(pages) { @pages_before_outage = pages - 1 }
 
     start = min(checkpoint, @published.size)
@@ -78,6 +96,27 @@ pub StandInCouncil is Council {
     }
 
     :page(Page { latest: @published.size, records: served })
+  }
+}
+
+pub StandInCouncil is Inbox {
+  fn submit(edit self, request: ChangeRequest) -> Inbox.submit {
+    if @is_down() { return :failed("the council is down") }
+
+    // A record that's held back counts too.
+    ChangeRequest { listing_id, seen, changes } = request
+    has_unseen_record = @last_numbers.get(listing_id) is some(number) and number > seen
+    if has_unseen_record or @published.size < seen { return :answered(:stale) }
+    if @refusal_reasons.get(listing_id) is some(reason) { return :answered(:refused(reason)) }
+    if changes.is_empty() { return :answered(:refused("there are no changes")) }
+
+    at = @date else Clock.now()
+    for change in changes { @publish(listing_id, change, at) }
+    if replace(edit @loses_next_answer, false) or sim.should_fail("council", "lost_answer") {
+      return :failed("the answer was lost")
+    }
+
+    :answered(:accepted(@published.size))
   }
 }
 

@@ -5,6 +5,8 @@ pub module
 // Neither a page nor a saved book may stop the program, whatever numbers it has.
 must only panic explicitly
 
+part sending
+
 import json { Json }
 import ./books
 import ./listings
