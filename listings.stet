@@ -1,7 +1,7 @@
 // One listing: the council's version of it, the agency's edits, and what happens when they meet.
 
 import json { Json }
-import ./records { Change, Price, Record, Sequence }
+import ./records { Change, Offer, Price, Record, Sequence }
 import ./wording { printable }
 
 pub type Status = for_sale | withdrawn | sold(Price)
@@ -165,6 +165,50 @@ pub spec fn Conflict.is_due(self, council: Listing) -> Bool {
     :both_apply => @record.at <= @local.at and incoming is none
     :edit_replaced => is_overruled_by(@local, @record) and not council.has(@local.value)
   }
+}
+
+// Returns the changes to send so that the council's version of a listing becomes the one that's
+// shown. Only a new listing sets an address, so that of a sold or withdrawn listing is left out.
+pub fn changes_to_send(council: Listing, shown: Listing) -> List<Change> {
+  // Each value that's sent is shown, so nothing is put back on the market by accident.
+  claim every change in result { shown.shows(change) }
+
+  // They leave nothing to send a second time, and each of them is needed.
+  claim if shown.status is :for_sale {
+    after_changes(council, result) == shown
+  } else {
+    after_changes(council, result) == Listing { ..shown, address: council.address }
+  }
+
+  claim every change in result { not council.shows(change) }
+  claim result is [] | [_] | [:repriced(_), :withdrawn | :sold(_)]
+  claim (result is [:listed(_)])
+    == (shown.status is :for_sale and Listing { ..shown, price: council.price } != council)
+
+  is_status_pending = shown.status != council.status
+  if shown.status is :for_sale and (is_status_pending or shown.address != council.address) {
+    return [:listed(Offer { address: shown.address, price: shown.price })]
+  }
+
+  var changes = List<Change>()
+  if shown.price != council.price { changes.push(:repriced(shown.price)) }
+  if is_status_pending {
+    match shown.status {
+      :for_sale => {}
+      :withdrawn => changes.push(:withdrawn)
+      :sold(price) => changes.push(:sold(price))
+    }
+  }
+
+  changes
+}
+
+// Whether the listing has every value that the change sets.
+pub spec fn Listing.shows(self, change: Change) -> Bool { changed(self, change) == self }
+
+spec fn after_changes(listing: Listing, changes: [Change]) -> Listing? {
+  change = changes.last() else return listing
+  changed(after_changes(listing, changes[..changes.size - 1]), change)
 }
 
 // The claims use the same helpers as the code, so these two pin the helpers down.

@@ -1,5 +1,3 @@
-import ./records { Offer }
-
 fn minute(n: u8) -> Moment { Moment.epoch() + 1m * Int(n) }
 
 fn cottage() -> Entry {
@@ -91,6 +89,31 @@ test "a second edit of a field takes the place of the first" {
   var entry = edited_cottage()
   entry.add_edit(Edit { value: :price(520), at: minute(12) })
   expect entry.edits == [Edit { value: :price(520), at: minute(12) }]
+}
+
+// The council has the cottage with this status, and the agency has edited it to have these values.
+fn sent_for(status: Status, values: [Value]) -> List<Change> {
+  council = Listing { ..cottage().council, status }
+  var shown = copy council
+  for value in values { shown.set(value) }
+  changes_to_send(council, shown)
+}
+
+fn listed(address: Str, price: Price) -> Change { :listed(Offer { address, price }) }
+
+test sent_for {
+  :for_sale, [:price(400)]                                      => []
+  :for_sale, [:price(420)]                                      => [:repriced(420)]
+  :for_sale, [:address("1a")]                                   => [listed("1a", 400)]
+  :for_sale, [:address("1a"), :price(420)]                      => [listed("1a", 420)]
+  :for_sale, [:address("1a"), :status(:withdrawn)]              => [:withdrawn]
+  :for_sale, [:address("1a"), :price(420), :status(:sold(410))] => [:repriced(420), :sold(410)]
+  :withdrawn, [:status(:for_sale)]                              => [listed("1 Mill Lane", 400)]
+  :withdrawn, [:address("1a")]                                  => []
+  :withdrawn, [:address("1a"), :price(420)]                     => [:repriced(420)]
+  :sold(390), [:address("1a")]                                  => []
+  :sold(390), [:status(:sold(395))]                             => [:sold(395)]
+  :sold(390), [:price(420), :status(:for_sale)]                 => [listed("1 Mill Lane", 420)]
 }
 
 fn wording(value: Value, change: Change, outcome: Outcome) -> Text {
