@@ -8,7 +8,7 @@ import ./listings {
   Conflict, Edit, Entry, Field, LastChange, Listing, changed, is_overruled_by, last_change_after,
   new_value,
 }
-import ./records { Checkpoint, Record, is_undisputed, runs_on, unbroken_run }
+import ./records { Change, Checkpoint, Record, is_undisputed, runs_on, unbroken_run }
 import ./wording { printable }
 
 // Something that a person at the agency should look at.
@@ -37,6 +37,14 @@ pub type Book {
 }
 
 pub Book is Json { is_saved = true }
+
+// Returns the id of the listing that isn't sent while this notice is open.
+fn Notice.held_id(self) -> Text? {
+  match self {
+    :conflict(conflict) => conflict.record.listing_id
+    :unknown_listing(_) => none
+  }
+}
 
 pub data UnknownListing { listing_id: Text }
 
@@ -119,6 +127,20 @@ pub fn Book.pending_edits(self) -> List<PendingEdit> {
 
 spec fn Book.is_pending(self, listing_id: Str, local: Edit) -> Bool {
   @has_edit(listing_id, local) and @council_listing(listing_id)?.has(local.value) == false
+}
+
+// Returns the ids of the listings with pending edits, in the order of `listing_ids`.
+internal fn Book.pending_ids(self) -> List<Text> {
+  @entries.keys().filter(listing_id => @listing(listing_id) != @council_listing(listing_id))
+}
+
+internal fn Book.held_ids(self) -> Set<Text> {
+  Set.of(@notices.filter_map(notice => notice.held_id()))
+}
+
+internal fn Book.changes_to_send(self, listing_id: Str) -> List<Change> {
+  entry = @entries.get(listing_id) else return []
+  listings.changes_to_send(entry.council, entry.listing())
 }
 
 internal fn Book.last_change(self, listing_id: Str, field: Field) -> LastChange? {

@@ -203,8 +203,8 @@ pub fn Batch.commit(take self) -> Report fails StoreError uses Store {
 // Leaves the saved book as it was, so the next pull gets the same records.
 pub fn Batch.cancel(take self) uses nothing { Batch { .. } = take self }
 
-// Saves an edit that the agency made at the time `at`. It isn't sent to the council. It's refused
-// if the field's last change is dated after `at`, and gave another value.
+// Saves an edit that the agency made at the time `at`. Only a send takes it to the council. It's
+// refused if the field's last change is dated after `at`, and gave another value.
 pub fn edit_listing(listing_id: Str, value: Value, at: Moment)
     fails StoreError | UnknownListing | LateEdit uses Store {
   claim before Store.save(next) {

@@ -1,7 +1,8 @@
 // Whatever the council sends as an id or an address, a notice or an error stays one plain line.
 
 import councilfeed {
-  Change, Conflict, Edit, LastChange, LateEdit, Notice, Offer, Outcome, Record, UnknownListing,
+  Change, Conflict, Edit, LastChange, LateEdit, ListingReport, Notice, Offer, Outcome, PendingEdit,
+  Record, UnknownListing,
 }
 
 fn has_control(text: Str) -> Bool {
@@ -18,7 +19,7 @@ test "no notice or error has a control character" (
   expect not has_control("{late}")
 }
 
-// Returns each kind of notice and error, with `text` as every id and address.
+// Returns each kind of notice, error and report, with `text` as every id, address and reason.
 fn wordings(text: Str) -> List<Text> {
   at = Moment.epoch()
   change = Change.listed(Offer { address: text, price: 400 })
@@ -29,6 +30,9 @@ fn wordings(text: Str) -> List<Text> {
     Notice.unknown_listing(record).text(),
     UnknownListing { listing_id: text }.text(),
     LateEdit { listing_id: text, last_change }.text(),
+    PendingEdit { listing_id: text, local }.text(),
+    ListingReport { listing_id: text, changes: [change], outcome: :refused(text) }.text(),
+    ListingReport { listing_id: text, changes: [change], outcome: :unconfirmed(text) }.text(),
   ]
 }
 

@@ -1,0 +1,206 @@
+// Sending the agency's edits to the stand-in council.
+
+import councilfeed {
+  Change, ChangeRequest, Checkpoint, Council, Inbox, ListingReport, Offer, SendOutcome, Store,
+  Value, load, send, sync,
+}
+import time
+
+with councilfeed
+
+fn at(clock: Str) -> Moment {
+  time.parse("2027-01-04T{clock}:00Z") else panic("that's a time")
+}
+
+fn sync_mill_and_quay() {
+  Council.publish("mill", :listed(Offer { address: "1 Mill Lane", price: 400_000 }), at("09:00"))
+  Council.publish("quay", :listed(Offer { address: "2 Quay Street", price: 700_000 }), at("09:00"))
+  Council.date = at("12:00")
+  _ = sync()
+}
+
+fn type_in(listing_id: Str, value: Value) {
+  councilfeed.edit_listing(listing_id, value, at("10:00"))
+}
+
+fn reprice_both() {
+  type_in("mill", :price(420_000))
+  type_in("quay", :price(690_000))
+}
+
+fn pending() -> List<(Text, Value)> {
+  load().pending_edits().map(pending => (pending.listing_id, pending.local.value))
+}
+
+fn send_outcomes() -> List<(Text, SendOutcome)> {
+  send().listings.map(report => (report.listing_id, report.outcome))
+}
+
+fn requests() -> List<ChangeRequest> { Inbox.submit.calls.map(call => call.args.request) }
+
+fn expect_sync_to_settle(checkpoint: Checkpoint) {
+  report = sync()
+  expect report.checkpoint == checkpoint and report.notices.is_empty()
+  expect pending().is_empty()
+}
+
+test "a pending price is sent, and only reaches the book by a sync" {
+  sync_mill_and_quay()
+  type_in("mill", :price(420_000))
+  type_in("quay", :price(700_000))
+  expect pending() == [("mill", :price(420_000))]
+
+  earlier = load()
+  changes = [Change.repriced(420_000)]
+  expect send().listings == [ListingReport { listing_id: "mill", changes, outcome: :accepted(3) }]
+  expect requests() == [ChangeRequest { listing_id: "mill", seen: 2, changes }]
+  expect load() == earlier
+
+  expect_sync_to_settle(3)
+  expect send().listings.is_empty() and requests().size == 1
+}
+
+test "a sale is sent after its price, and its address isn't sent" {
+  sync_mill_and_quay()
+  type_in("mill", :status(:sold(410_000)))
+  type_in("mill", :price(420_000))
+  type_in("mill", :address("1a Mill Lane"))
+  expect pending() == [
+    ("mill", :address("1a Mill Lane")),
+    ("mill", :price(420_000)),
+    ("mill", :status(:sold(410_000))),
+  ]
+
+  expect send_outcomes() == [("mill", :accepted(4))]
+  expect requests() is [request] and request.changes == [:repriced(420_000), :sold(410_000)]
+  expect sync().notices.is_empty() and pending() == [("mill", :address("1a Mill Lane"))]
+
+  expect send().listings
+    == [ListingReport { listing_id: "mill", changes: [], outcome: :unsendable }]
+  expect requests().size == 1
+}
+
+test "a listing goes back on the market as one new listing" {
+  sync_mill_and_quay()
+  Council.publish("mill", :withdrawn, at("09:30"))
+  _ = sync()
+  type_in("mill", :status(:for_sale))
+  type_in("mill", :price(390_000))
+
+  expect send_outcomes() == [("mill", :accepted(4))]
+  changes = [Change.listed(Offer { address: "1 Mill Lane", price: 390_000 })]
+  expect requests() == [ChangeRequest { listing_id: "mill", seen: 3, changes }]
+  expect_sync_to_settle(4)
+}
+
+test "a stale listing needs a sync, and its conflict then holds it until it's dismissed" {
+  sync_mill_and_quay()
+  type_in("mill", :price(420_000))
+  type_in("quay", :status(:withdrawn))
+  Council.publish("mill", :repriced(380_000), at("09:30"))
+  expect send_outcomes() == [("mill", :stale), ("quay", :accepted(4))]
+
+  notices = sync().notices
+  expect notices.map(notice => "{notice}")
+    == ["conflict on mill: our price 420000.00 was kept over record 3 (repriced to 380000.00)"]
+  expect send().listings == [ListingReport { listing_id: "mill", changes: [], outcome: :held }]
+  expect requests().size == 2
+
+  councilfeed.dismiss(notices)
+  expect send_outcomes() == [("mill", :accepted(5))]
+  expect requests().last()?.seen == 4
+}
+
+test "a lost answer stops the send, and its change isn't published again" {
+  sync_mill_and_quay()
+  reprice_both()
+  Council.lose_next_answer()
+  expect send().listings == [
+    ListingReport {
+      listing_id: "mill",
+      changes: [:repriced(420_000)],
+      outcome: :unconfirmed("the answer was lost"),
+    },
+    ListingReport { listing_id: "quay", changes: [], outcome: :not_tried },
+  ]
+
+  expect send_outcomes() == [("mill", :stale), ("quay", :accepted(4))]
+  expect_sync_to_settle(4)
+}
+
+test "an accepted edit stays pending while its record is beyond a gap" {
+  sync_mill_and_quay()
+  Council.publish("quay", :repriced(680_000), at("09:30"))
+  Council.hold_back(3)
+  type_in("mill", :price(420_000))
+  expect send_outcomes() == [("mill", :accepted(4))]
+
+  report = sync()
+  expect report.checkpoint == 2 and report.stop == :gap(3)
+  expect load().council_listing("mill")?.price == 400_000
+  expect pending() == [("mill", :price(420_000))]
+  expect send_outcomes() == [("mill", :stale)]
+}
+
+test "a call that fails, times out, is canceled or breaks is unconfirmed, and isn't made again" {
+  sync_mill_and_quay()
+  reprice_both()
+  Inbox.submit.answer_next(
+    each(:failed("down"), :timed_out, :cut_short(:answered(:stale)), :canceled, :malformed)
+  )
+
+  expect send_outcomes() is [("mill", :unconfirmed(_)), ("quay", :not_tried)]
+  expect requests().size == 1
+}
+
+test "after an unconfirmed listing, one that needs no request is still held or unsendable" {
+  sync_mill_and_quay()
+  for id in ["barn", "farm"] {
+    Council.publish(id, :listed(Offer { address: "3 Farm Road", price: 90 }), at("09:00"))
+    Council.publish(id, :withdrawn, at("09:00"))
+  }
+
+  _ = sync()
+  reprice_both()
+  for id in ["barn", "farm"] { type_in(id, :address("The Barn")) }
+  Council.publish("barn", :repriced(80), at("09:30"))
+  _ = sync()
+
+  Council.go_down()
+  expect send_outcomes() == [
+    ("mill", :unconfirmed("the council is down")),
+    ("quay", :not_tried),
+    ("barn", :held),
+    ("farm", :unsendable),
+  ]
+}
+
+test "a record that came before its listing doesn't hold it" {
+  Council.publish("mill", :withdrawn, at("08:00"))
+  sync_mill_and_quay()
+  type_in("mill", :price(420_000))
+  expect load().notices is [:unknown_listing(_)]
+  expect send_outcomes() == [("mill", :accepted(4))]
+}
+
+test "a send fails, with no request, if the book can't be loaded" {
+  sync_mill_and_quay()
+  reprice_both()
+  Store.load.answer_next(:failed("damaged"))
+  expect send() fails :not_loaded("damaged")
+  expect Inbox.submit never called
+}
+
+fn wording(changes: [Change], outcome: SendOutcome) -> Text {
+  ListingReport { listing_id: "mill", changes, outcome }.text()
+}
+
+test wording {
+  [:repriced(420), :sold(410)], :accepted(4) => "mill (repriced to 420.00, sold for 410.00): accepted as 4"
+  [:withdrawn], :stale                       => "mill (withdrawn): stale, so sync first"
+  [:withdrawn], :refused("not yours")        => "mill (withdrawn): refused: not yours"
+  [:withdrawn], :unconfirmed("it's down")    => "mill (withdrawn): unconfirmed: it's down"
+  [], :not_tried                             => "mill: not tried"
+  [], :held                                  => "mill: held until its notices are dismissed"
+  [], :unsendable                            => "mill: unsendable, since its address would put it back on the market"
+}
