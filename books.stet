@@ -15,6 +15,10 @@ import ./wording { printable }
 pub type Notice =
   | conflict(Conflict)
   | unknown_listing(Record)  // The record changes a listing that the council never listed.
+  | refusal(Refusal)
+
+// The council wouldn't publish these changes of ours.
+pub data Refusal { listing_id: Text, changes: List<Change>, reason: Text }
 
 Notice is Json
 
@@ -23,6 +27,7 @@ Notice is Shown {
     match self {
       :conflict(conflict) => conflict.text()
       :unknown_listing(record) => "record {record.sequence} ({record.change}) is for {printable(record.listing_id)}, which isn't listed"
+      :refusal(refusal) => "the council refused our changes to {printable(refusal.listing_id)}: {printable(refusal.reason)}"
     }
   }
 }
@@ -42,6 +47,7 @@ pub Book is Json { is_saved = true }
 fn Notice.held_id(self) -> Text? {
   match self {
     :conflict(conflict) => conflict.record.listing_id
+    :refusal(refusal) => refusal.listing_id
     :unknown_listing(_) => none
   }
 }
@@ -227,6 +233,14 @@ internal spec fn Book.follows_dismissal(self, earlier: Book, dismissed: [Notice]
     and identical(self, Book { ..earlier, revision: @revision, notices: @notices })
 }
 
+// Adds a notice of each refusal that has none, and returns whether there was any to add.
+internal fn Book.add_refusals(edit self, refusals: [Refusal]) -> Bool {
+  open = Set.of(@notices)
+  added = refusals.map(refusal => Notice.refusal(refusal)).filter(notice => not open.has(notice))
+  @notices.extend(added)
+  not added.is_empty()
+}
+
 // Applies the records that follow the checkpoint, up to the first gap, and returns them.
 internal fn Book.apply(edit self, received: [Record]) -> List<Record> {
   claim runs_on(result, old @checkpoint) and @checkpoint == old @checkpoint + result.size
@@ -355,6 +369,7 @@ spec fn Book.raises(self, notice: Notice, record: Record, ahead: [Record]) -> Bo
       and @has_edit_after(record.listing_id, conflict.local, ahead)
       and council is some(listing)
       and conflict.is_due(listing)
+    :refusal(_) => false
   }
 }
 

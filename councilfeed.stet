@@ -7,7 +7,9 @@ must only panic explicitly
 
 part sending
 
+import backoff
 import json { Json }
+import tasks
 import ./books
 import ./listings
 import ./records { is_undisputed, runs_on, unbroken_run }
@@ -31,6 +33,7 @@ pub type Conflict = listings.Conflict
 pub type Outcome = listings.Outcome
 pub type Book = books.Book
 pub type Notice = books.Notice
+pub type Refusal = books.Refusal
 pub type PendingEdit = books.PendingEdit
 pub type UnknownListing = books.UnknownListing
 pub type LateEdit = books.LateEdit
@@ -310,7 +313,7 @@ spec fn changed_nothing() -> Bool {
 // Each call that saves has claims on what it saves. A new one needs its own before it's listed
 // here.
 claim never uses Store.save except [save]
-claim never uses save except [Batch.commit, edit_listing, drop_edit, dismiss]
+claim never uses save except [Batch.commit, edit_listing, drop_edit, dismiss, save_refusals]
 
 fn save(take book: Book) fails StoreError uses Store {
   proved require book.has_next_revision()

@@ -1,9 +1,10 @@
 import sim
 import system { FakeDisk }
 import tasks
-import ./councilfeed { Council, LastChange, LateEdit, Offer, StandInCouncil }
+import time
+import ./councilfeed { Council, Inbox, LastChange, LateEdit, Offer, StandInCouncil }
 
-with Council = StandInCouncil.new(), Fs, Disk, FileInfo, FileControl = FakeDisk.new()
+with Council, Inbox = StandInCouncil.new(), Fs, Disk, FileInfo, FileControl = FakeDisk.new()
 
 fn new_store() -> FolderStore { FolderStore { folder: grants.writable("agency") } }
 
@@ -54,6 +55,31 @@ test "a late edit is refused after a restart, and leaves the file as it was" {
   }
 
   expect Fs.files["agency/book.json"] == saved
+}
+
+fn send_outcomes() -> List<councilfeed.SendOutcome> {
+  with Store = new_store() { councilfeed.send().listings.map(report => report.outcome) }
+}
+
+test "a refusal outlasts a restart, reads as one line, and still holds its listing" {
+  at = time.parse("2027-01-04T09:00:00Z") else panic("that's a time")
+  Council.publish("mill", :listed(Offer { address: "1 Mill Lane", price: 400_000 }), at)
+  Council.publish("quay", :listed(Offer { address: "2 Quay Street", price: 700_000 }), at)
+  _ = sync()
+  with Store = new_store() {
+    councilfeed.edit_listing("mill", :price(420_000), at + 1h)
+    councilfeed.edit_listing("quay", :price(690_000), at + 1h)
+  }
+
+  Council.date = at + 3h
+  Council.refuse("mill", "not\nyours")
+  expect send_outcomes() == [:refused("not\nyours"), :accepted(3)]
+
+  Disk.restart(each(0..9))
+  expect sync().notices.map(notice => "{notice}")
+    == [`the council refused our changes to mill: not\nyours`]
+  expect load().listing("mill")?.price == 420_000
+  expect send_outcomes() == [:held]
 }
 
 test "a book that was saved without last changes loses nothing, and learns each as it comes" {

@@ -53,13 +53,29 @@ ListingReport is Shown {
   }
 }
 
-// `listings` has each one that had pending edits when the send began.
-pub data SendReport { listings: List<ListingReport> }
+fn ListingReport.refusal(self) -> Refusal? {
+  :refused(reason) = @outcome else return none
+  Refusal { listing_id: @listing_id, changes: @changes, reason }
+}
+
+// `listings` has each one that had pending edits when the send began. If there's a `save_error`,
+// their refusals may not be in the book, and then won't hold them.
+pub data SendReport { listings: List<ListingReport>, save_error: StoreError? }
 
 // Sends the pending edits, with at most one request for each listing. What's accepted reaches the
-// book by a later sync.
-pub fn send() -> SendReport fails StoreError uses Inbox, Store {
-  SendReport { listings: send_listings(load()) }
+// book by a later sync, and what's refused is saved as a notice. It only fails if the book can't be
+// loaded at the start.
+pub fn send() -> SendReport fails StoreError uses Inbox, Store, tasks {
+  reports = send_listings(load())
+
+  // A save rewrites the whole book, so there's one for all the refusals.
+  refusals = reports.filter_map(report => report.refusal())
+  var save_error: StoreError? = none
+  if not refusals.is_empty() {
+    save_refusals_when_free(refusals) catch e { save_error = e }
+  }
+
+  SendReport { listings: reports, save_error }
 }
 
 fn send_listings(book: Book) -> List<ListingReport> uses Inbox {
@@ -96,4 +112,26 @@ fn submit(request: ChangeRequest) -> SendOutcome uses Inbox {
     :canceled => :unconfirmed("the call was canceled")
     :malformed => :unconfirmed("the call broke")
   }
+}
+
+// The waits between these add up to about 13 s, which outlasts another program's save of a large
+// book. A store that stays busy mustn't keep the report from coming back.
+const save_attempts = 20
+
+// The caller can't try again without sending again, so this does it if someone else saved first.
+fn save_refusals_when_free(refusals: [Refusal]) fails StoreError uses Store, tasks {
+  for attempt in 1..save_attempts {
+    return save_refusals(refusals) catch StoreError(:busy) {
+      if tasks.sleep(backoff.delay_after(attempt, 10ms, 1s)) is not :woke { fail :busy }
+      continue
+    }
+  }
+
+  save_refusals(refusals)
+}
+
+// This starts from the book as it is now, with all that was saved during the send.
+fn save_refusals(refusals: [Refusal]) fails StoreError uses Store {
+  var book = load()
+  if book.add_refusals(refusals) { save(book) }
 }

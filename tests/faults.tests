@@ -112,6 +112,7 @@ fn noticed_records() -> List<Int> {
   councilfeed.load().notices.map(notice => match notice {
     :conflict(conflict) => Int(conflict.record.sequence)
     :unknown_listing(record) => Int(record.sequence)
+    :refusal(_) => panic("nothing was sent")
   })
 }
 

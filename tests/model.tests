@@ -209,6 +209,7 @@ fn summary(notice: Notice) -> Text {
   match notice {
     :conflict(conflict) => "{conflict.record.sequence} {conflict.local.value} {conflict.outcome}"
     :unknown_listing(record) => "{record.sequence} unknown"
+    :refusal(refusal) => "{refusal.listing_id} refused {refusal.changes}"
   }
 }
 

@@ -1,8 +1,8 @@
 // Sending the agency's edits to the stand-in council.
 
 import councilfeed {
-  Change, ChangeRequest, Checkpoint, Council, Inbox, ListingReport, Offer, SendOutcome, Store,
-  Value, load, send, sync,
+  Change, ChangeRequest, Checkpoint, Council, Inbox, ListingReport, Notice, Offer, Price, Refusal,
+  SendOutcome, Store, StoreError, Value, load, send, sync,
 }
 import time
 
@@ -189,6 +189,116 @@ test "a send fails, with no request, if the book can't be loaded" {
   Store.load.answer_next(:failed("damaged"))
   expect send() fails :not_loaded("damaged")
   expect Inbox.submit never called
+}
+
+fn refusal(listing_id: Str, price: Price) -> Notice {
+  :refusal(Refusal { listing_id, changes: [:repriced(price)], reason: "not yours" })
+}
+
+fn set_up_refusal() {
+  sync_mill_and_quay()
+  type_in("mill", :price(420_000))
+  Council.refuse("mill", "not yours")
+}
+
+test "refusals are saved together, and hold their listings until they're dismissed" {
+  set_up_refusal()
+  type_in("quay", :price(690_000))
+  Council.refuse("quay", "not yours")
+  earlier = load()
+  expect send().save_error is none
+
+  book = load()
+  expect book.notices == [refusal("mill", 420_000), refusal("quay", 690_000)]
+  expect book.revision == earlier.revision + 1 and book.pending_edits() == earlier.pending_edits()
+
+  // Neither a new edit nor the council's change of mind lets it go.
+  type_in("mill", :price(410_000))
+  Council.allow("mill")
+  expect send_outcomes() == [("mill", :held), ("quay", :held)]
+
+  councilfeed.dismiss([refusal("mill", 420_000)])
+  expect send_outcomes() == [("mill", :accepted(3)), ("quay", :held)]
+}
+
+test "a refusal is saved even if a later listing is unconfirmed" {
+  set_up_refusal()
+  type_in("quay", :price(690_000))
+  Council.lose_next_answer()
+  expect send_outcomes() is [("mill", :refused("not yours")), ("quay", :unconfirmed(_))]
+  expect load().notices == [refusal("mill", 420_000)]
+}
+
+// Another program does this while the council has each request.
+type Meanwhile = edits_quay | syncs | sends | breaks_the_store
+
+Meanwhile is Inbox {
+  fn submit(self, request: ChangeRequest) -> Inbox.submit {
+    match self {
+      :edits_quay => type_in("quay", :price(690_000))
+      :syncs => _ = sync()
+      :sends => _ = send()
+      :breaks_the_store => Store.load.answer_next(:failed("damaged"))
+    } catch _ {
+      panic("the other program should succeed")
+    }
+
+    Inbox.submit(request)
+  }
+}
+
+test "an edit that's saved during a send is kept beside its refusal, and isn't sent" {
+  set_up_refusal()
+  with Inbox = Meanwhile.edits_quay { expect send_outcomes() == [("mill", :refused("not yours"))] }
+
+  expect pending() == [("mill", :price(420_000)), ("quay", :price(690_000))]
+  expect load().notices == [refusal("mill", 420_000)]
+  expect requests().all(request => request.listing_id == "mill")
+}
+
+test "a sync during a send is kept, and doesn't move what the send has seen" {
+  set_up_refusal()
+  type_in("quay", :price(690_000))
+  Council.publish("quay", :sold(650_000), at("11:00"))
+  with Inbox = Meanwhile.syncs {
+    expect send_outcomes() == [("mill", :refused("not yours")), ("quay", :stale)]
+  }
+
+  expect load().checkpoint == 3 and load().notices == [refusal("mill", 420_000)]
+}
+
+test "a refusal that another send has just saved isn't saved again" {
+  set_up_refusal()
+  revision = load().revision
+  with Inbox = Meanwhile.sends { expect send().save_error is none }
+  expect load().notices == [refusal("mill", 420_000)] and load().revision == revision + 1
+}
+
+test "a refusal is saved once a busy store is free, with no new request" {
+  set_up_refusal()
+  for _ in 0..each(1, 19) { Store.save.answer_next(:busy) }
+  expect send().save_error is none
+  expect load().notices == [refusal("mill", 420_000)] and requests().size == 1
+}
+
+test "if a refusal can't be saved, the report still comes back and says why" {
+  set_up_refusal()
+  earlier = load()
+  (answer, times, expected) = each(
+    (Store.save.busy, 20, StoreError.busy),
+    (Store.save.failed("it's full"), 1, StoreError.not_confirmed("it's full")),
+    (Store.save.timed_out, 1, StoreError.not_confirmed("the call timed out")),
+  )
+
+  for _ in 0..times { Store.save.answer_next(answer) }
+  report = send()
+  expect report.listings.map(sent => sent.outcome) == [:refused("not yours")]
+  expect report.save_error == expected and load() == earlier
+}
+
+test "a book that can't be loaded again doesn't fail the send" {
+  set_up_refusal()
+  with Inbox = Meanwhile.breaks_the_store { expect send().save_error == :not_loaded("damaged") }
 }
 
 fn wording(changes: [Change], outcome: SendOutcome) -> Text {
