@@ -1,10 +1,11 @@
-// Reads the feed over HTTP. The program lends the site, so it alone chooses the council's host and
-// holds the credential.
+// Reads the feed and sends changes over HTTP. The program lends the site, so it alone chooses the
+// council's host and holds the credential.
 
 pub module
 
 import grants
-import ./councilfeed { Checkpoint, Council, Page }
+import json
+import ./councilfeed { Answer, ChangeRequest, Checkpoint, Council, Inbox, Page }
 
 pub data WebCouncil { site: grants.SiteClient = grants.site("council") }
 
@@ -15,5 +16,16 @@ pub WebCouncil is Council {
     }
 
     :page(page)
+  }
+}
+
+pub WebCouncil is Inbox {
+  fn submit(self, request: ChangeRequest) -> Inbox.submit uses Clock, Site, tasks {
+    // With `:once`, it isn't repeated even if the site's client retries its other calls.
+    answer = @site.post_json<Answer>("/changes", json.encode(request), :once) catch e {
+      return :failed(e.operator_message())
+    }
+
+    :answered(answer)
   }
 }

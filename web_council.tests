@@ -1,6 +1,6 @@
 import time
 import web
-import ./councilfeed { Offer, Record }
+import ./councilfeed { Change, Offer, Record }
 
 const page_json = """
   \{"latest": 9, "records": [
@@ -58,4 +58,72 @@ test "a page that can't be read in full is refused" {
   )
 
   expect ask(web.reply(200, body)) is :failed(_)
+}
+
+fn request_of(changes: [Change]) -> ChangeRequest {
+  ChangeRequest { listing_id: "mill", seen: 2, changes }
+}
+
+fn submit(reply: web.SendResult) -> Inbox.submit {
+  with grants.Site = grants.FakeSite { replies: [reply] }, Inbox = WebCouncil {} {
+    Inbox.submit(request_of([:withdrawn]))
+  }
+}
+
+test "a request is posted with its changes in the feed's form" {
+  offer = Offer { address: "1 Mill Lane", price: 390_000 }
+  (changes, written): (List<Change>, Str) = each(
+    ([:repriced(420_000)], `[{"repriced":420000.00}]`),
+    ([:repriced(0.5), :withdrawn], `[{"repriced":0.50},"withdrawn"]`),
+    ([:sold(410_000)], `[{"sold":410000.00}]`),
+    ([:listed(offer)], `[{"listed":{"address":"1 Mill Lane","price":390000.00}}]`),
+  )
+
+  var site = grants.FakeSite {}
+  with grants.Site = edit site, Inbox = WebCouncil {} { _ = Inbox.submit(request_of(changes)) }
+  expect site.sent is [sent] and sent.method == "POST" and sent.path == "/changes"
+  expect site.sent[0].text() == `{"listing_id":"mill","seen":2,"changes":` + written + "}"
+}
+
+test "each kind of answer is read from the council's JSON" {
+  expect submit(web.reply(200, `{"accepted": 3}`)) == :answered(:accepted(3))
+  expect submit(web.reply(200, `"stale"`)) == :answered(:stale)
+  expect submit(web.reply(200, `{"refused": "not\nyours"}`)) == :answered(:refused("not\nyours"))
+}
+
+test "anything else is no answer" {
+  body = each(
+    "",
+    "null",
+    `{}`,
+    "stale",
+    `"accepted"`,
+    `"refused"`,
+    `{"accepted": 3`,
+    `{"accepted": 0}`,
+    `{"accepted": 3.5}`,
+    `{"accepted": "3"}`,
+    `{"accepted": 3, "refused": "why"}`,
+    `{"refused": "why", "accepted": 3}`,
+    `{"refused": null}`,
+    `{"stale": false}`,
+    `{"queued": 3}`,
+  )
+
+  expect submit(web.reply(200, body)) is :failed(_)
+}
+
+test "an error isn't taken for an answer" {
+  body = each(`{"accepted": 3}`, `"stale"`, `{"refused": "why"}`)
+  expect submit(web.reply(each(307, 401, 409, 500), body)) is :failed(_)
+}
+
+test "a client that retries its calls still makes a request only once" {
+  council = WebCouncil { site: grants.SiteClient { service: "council", retry: web.Retry {} } }
+  var site = grants.FakeSite { replies: [web.reply(each(429, 503)), web.reply(200, `"stale"`)] }
+  with grants.Site = edit site, Inbox = council {
+    expect Inbox.submit(request_of([:withdrawn])) is :failed(_)
+  }
+
+  expect site.sent.size == 1
 }
