@@ -2,7 +2,7 @@
 // folder for the listings.
 
 import cli
-import councilfeed { Council, Notice, Price, Store, printable }
+import councilfeed { Council, Inbox, Notice, Price, Store, printable }
 import grants
 import settings
 import web
@@ -18,6 +18,7 @@ type Command =
   | price(id: Text, amount: Price)  // change a listing's price here
   | revert(id: Text)                // go back to the council's price
   | pending                         // show the edits that the council doesn't have
+  | send                            // send those edits to the council
   | dismiss                         // show the notices and clear them
 
 Agency is cli.Cli { command as "COMMAND" }
@@ -35,6 +36,7 @@ fn main() -> u8 {
       :price(id, amount) => councilfeed.edit_listing(id, :price(amount), Clock.now())
       :revert(id) => councilfeed.drop_edit(id, :price)
       :pending => print_pending_edits()
+      :send => return send_to_council()
       :dismiss => dismiss_notices()
     }
   }
@@ -42,19 +44,34 @@ fn main() -> u8 {
   0
 }
 
+fn council() -> web.Client {
+  web.Client { site: web.site(settings.url("COUNCIL_URL") else "http://127.0.0.1:8047") }
+}
+
 // Returns 0 if it caught up, and 3 if it has to be run again later.
 fn sync_with_council() -> u8 {
-  council = web.Client { site: web.site(settings.url("COUNCIL_URL") else "http://127.0.0.1:8047") }
-
   // The package can ask this host for pages of records, and can send nothing else.
   pages = grants.get("/records").allow_extra([], ["after"]).max_calls(Int.max_value())
-  report = with grants.Site = grants.allow(council, [pages]), Council = WebCouncil {} {
+  report = with grants.Site = grants.allow(council(), [pages]), Council = WebCouncil {} {
     councilfeed.sync()
   }
 
   Console.print("applied {report.applied.size}, checkpoint {report.checkpoint}, {report.stop}")
   print_notices(report.notices)
   if report.stop is :caught_up { 0 } else { 3 }
+}
+
+// Returns 0 if every listing was accepted or none was pending, and otherwise 3.
+fn send_to_council() -> u8 {
+  body = grants.json_body([:text("listing_id"), :any("seen"), :any("changes")])
+  changes = grants.post("/changes", body).max_calls(Int.max_value())
+  report = with grants.Site = grants.allow(council(), [changes]), Inbox = WebCouncil {} {
+    councilfeed.send()
+  }
+
+  for listing in report.listings { Console.print(listing.text()) }
+  if report.save_error is some(e) { Console.print("can't keep the refusals: {e}") }
+  if report.listings.all(listing => listing.outcome is :accepted(_)) { 0 } else { 3 }
 }
 
 // Another run's sync may have saved notices that nobody has seen.

@@ -87,3 +87,31 @@ old\nbarn: 3 Farm\u{9}Road\u{1b}[2J, 95000.00, for sale' list
 expect 0 'old\nbarn: price 95000.00' pending
 expect 1 "" price "$(printf 'x\ny\033é')" 95000 2> "$work/error"
 printf '%s\n' "error: the council hasn't listed x\\ny\\u{1b}é" | diff - "$work/error"
+expect 0 'old\nbarn (repriced to 95000.00): accepted as 7' send
+
+# An answer is lost, and sending again publishes nothing twice. The largest price comes back exact.
+DATA="$work/sending"
+start_council --lose-answer
+expect 0 "applied 4, checkpoint 4, caught up" sync
+expect 0 "" send
+expect 0 "" price mill 420000
+expect 0 "" price quay 92233720368547758.07
+expect 3 "mill (repriced to 420000.00): unconfirmed: \
+the connection was closed or reset without a response
+quay: not tried" send
+expect 3 "mill (repriced to 420000.00): stale, so sync first
+quay (repriced to 92233720368547758.07): accepted as 6" send
+expect 0 "applied 2, checkpoint 6, caught up" sync
+expect 0 "" pending
+expect 0 "" send
+
+# A refusal holds its listing until it's dismissed.
+DATA="$work/refused"
+start_council --refuse mill
+expect 0 "applied 4, checkpoint 4, caught up" sync
+expect 0 "" price mill 420000
+expect 3 "mill (repriced to 420000.00): refused: not yours" send
+start_council
+expect 3 "mill: held until its notices are dismissed" send
+expect 0 "the council refused our changes to mill: not yours" dismiss
+expect 0 "mill (repriced to 420000.00): accepted as 5" send
