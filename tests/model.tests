@@ -1,7 +1,8 @@
 // Runs generated steps on the package and on a plain model of its rules, and compares the two.
 
 import councilfeed {
-  Change, Council, Field, LastChange, LateEdit, Notice, Offer, Order, Outcome, Price, Value,
+  Change, Council, Field, LastChange, LateEdit, ListingReport, Notice, Offer, Order, Outcome, Price,
+  SendOutcome, Value,
 }
 
 with councilfeed
@@ -12,7 +13,7 @@ type Amount = Int where 1 <= it <= 2
 type Minute = Int where 0 <= it <= 3
 type Number = Int where 1 <= it <= 8
 type News = listed(Amount) | repriced(Amount) | withdrawn | sold(Amount)
-type Typed = address(Amount) | price(Amount) | withdrawn | for_sale
+type Typed = address(Amount) | price(Amount) | withdrawn | for_sale | sold(Amount)
 
 type Step =
   | publish(House, News, Minute)
@@ -25,6 +26,10 @@ type Step =
   | sync_in_outage
   | dismiss
   | dismiss_record(Number)
+  | send(Minute, Trouble)
+
+// What goes wrong in a send.
+type Trouble = nothing | refuses(House) | loses_answer | outage
 
 fn moment(minute: Minute) -> Moment { Moment.epoch() + 1m * minute }
 
@@ -47,25 +52,35 @@ fn value_of(typed: Typed) -> (Field, Value) {
     :price(n) => (:price, :price(price_of(n)))
     :withdrawn => (:status, :status(:withdrawn))
     :for_sale => (:status, :status(:for_sale))
+    :sold(n) => (:status, :status(:sold(price_of(n))))
   }
 }
 
-fn values_set_by(news: News) -> List<(Field, Value)> {
-  match news {
-    :listed(n) => [value_of(:address(n)), value_of(:price(n)), value_of(:for_sale)]
-    :repriced(n) => [value_of(:price(n))]
+fn values_set_by(change: Change) -> List<(Field, Value)> {
+  match change {
+    :listed(offer) => [
+      (:address, :address(offer.address)),
+      (:price, :price(offer.price)),
+      value_of(:for_sale),
+    ]
+    :repriced(price) => [(:price, :price(price))]
     :withdrawn => [value_of(:withdrawn)]
-    :sold(n) => [(:status, :status(:sold(price_of(n))))]
+    :sold(price) => [(:status, :status(:sold(price)))]
   }
 }
 
 data Model {
-  feed: List<(House, News, Minute)> = [],
+  feed: List<(House, Change, Minute)> = [],
   held_back: Set<Int> = Set(),
   checkpoint: Int = 0,
   council: Map<(House, Field), Value> = Map(),
   edits: Map<(House, Field), (Value, Minute)> = Map(),
-  notices: List<Text> = [],
+
+  // Each comes with the house that it holds, if any.
+  notices: List<(Text, House?)> = [],
+
+  // An answer is only lost once a request is accepted, which may be in a later send.
+  loses_answer: Bool = false,
 }
 
 fn Model.knows(self, house: House) -> Bool { @council.has((house, :price)) }
@@ -74,8 +89,8 @@ fn Model.knows(self, house: House) -> Bool { @council.has((house, :price)) }
 fn Model.last_change(self, house: House, field: Field) -> (Int, Minute, Value)? {
   if not @knows(house) { return none }
   for number in reverse 1..=@checkpoint {
-    (about, news, minute) = @feed[number - 1]
-    if about == house and Map.of_pairs(values_set_by(news)).get(field) is some(value) {
+    (about, change, minute) = @feed[number - 1]
+    if about == house and Map.of_pairs(values_set_by(change)).get(field) is some(value) {
       return (number, minute, value)
     }
   }
@@ -86,8 +101,8 @@ fn Model.last_change(self, house: House, field: Field) -> (Int, Minute, Value)? 
 // Returns the houses in the order that the applied records first listed them.
 fn Model.houses(self) -> List<House> {
   var houses = List<House>()
-  for (house, news, _) in @feed[..@checkpoint] {
-    if news is :listed(_) { houses.push_unique(house) }
+  for (house, change, _) in @feed[..@checkpoint] {
+    if change is :listed(_) { houses.push_unique(house) }
   }
 
   houses
@@ -111,24 +126,24 @@ fn Model.pending_edits(self) -> List<(Text, Value)> {
 
 fn Model.sync(edit self) {
   while @checkpoint < @feed.size and not @held_back.has(@checkpoint + 1) {
-    (house, news, minute) = copy @feed[@checkpoint]
+    (house, change, minute) = copy @feed[@checkpoint]
     @checkpoint += 1
-    if @knows(house) or news is :listed(_) {
-      for field in Field.all { @receive(house, field, news, minute) }
+    if @knows(house) or change is :listed(_) {
+      for field in Field.all { @receive(house, field, change, minute) }
     } else {
-      @notices.push("{@checkpoint} unknown")
+      @notices.push(("{@checkpoint} unknown", none))
     }
   }
 }
 
-fn Model.receive(edit self, house: House, field: Field, news: News, minute: Minute) {
+fn Model.receive(edit self, house: House, field: Field, change: Change, minute: Minute) {
   key = (house, field)
-  incoming = Map.of_pairs(values_set_by(news)).get(field).map(value => copy value)
+  incoming = Map.of_pairs(values_set_by(change)).get(field).map(value => copy value)
   if @edits.get(key) is some((mine, edited)) and incoming != mine {
     if edited >= minute {
-      @note(mine, if incoming is none { :both_apply } else { :edit_kept })
+      @note(house, mine, if incoming is none { :both_apply } else { :edit_kept })
     } else if incoming is not none {
-      if @council.get(key) != mine { @note(mine, :edit_replaced) }
+      if @council.get(key) != mine { @note(house, mine, :edit_replaced) }
       _ = @edits.swap_remove(key)
     }
   }
@@ -136,15 +151,76 @@ fn Model.receive(edit self, house: House, field: Field, news: News, minute: Minu
   if incoming is some(value) { @council[key] = value }
 }
 
-fn Model.note(edit self, mine: Value, outcome: Outcome) {
-  @notices.push("{@checkpoint} {mine} {outcome}")
+fn Model.note(edit self, house: House, mine: Value, outcome: Outcome) {
+  @notices.push(("{@checkpoint} {mine} {outcome}", house))
+}
+
+fn Model.shown(self, house: House, field: Field) -> Value? {
+  @pending(house, field) else @council.get((house, field))
+}
+
+fn Model.changes_for(self, house: House) -> List<Change> {
+  if @shown(house, :status) is some(:status(:for_sale))
+      and (@pending(house, :address) is not none or @pending(house, :status) is not none)
+      and @shown(house, :address) is some(:address(address))
+      and @shown(house, :price) is some(:price(price)) {
+    return [:listed(Offer { address, price })]
+  }
+
+  var changes = List<Change>()
+  if @pending(house, :price) is some(:price(price)) { changes.push(:repriced(price)) }
+  if @pending(house, :status) is some(:status(:withdrawn)) { changes.push(:withdrawn) }
+  if @pending(house, :status) is some(:status(:sold(price))) { changes.push(:sold(price)) }
+  changes
+}
+
+fn Model.send(edit self, minute: Minute, trouble: Trouble) -> List<ListingReport> {
+  if trouble is :loses_answer { @loses_answer = true }
+
+  var reports = List<ListingReport>()
+  for house in @houses() {
+    if Field.all.all(field => @pending(house, field) is none) { continue }
+    changes = @changes_for(house)
+    (sent, outcome): (List<Change>, SendOutcome) = if @notices.any(((_, held)) => held == house) {
+      ([], :held)
+    } else if changes.is_empty() {
+      ([], :unsendable)
+    } else if reports.any(report => report.outcome is :unconfirmed(_)) {
+      ([], :not_tried)
+    } else {
+      (changes, @request(house, changes, minute, trouble))
+    }
+
+    reports.push(ListingReport { listing_id: house.name, changes: sent, outcome })
+  }
+
+  reports
+}
+
+fn Model.request(
+  edit self,
+  house: House,
+  changes: [Change],
+  minute: Minute,
+  trouble: Trouble,
+) -> SendOutcome {
+  if trouble is :outage { return :unconfirmed("the council is down") }
+  if @feed[@checkpoint..].any(((about, _, _)) => about == house) { return :stale }
+  if trouble == :refuses(house) {
+    @notices.push(("{house} refused {changes}", house))
+    return :refused("not yours")
+  }
+
+  for change in changes { @feed.push((house, change, minute)) }
+  if replace(edit @loses_answer, false) { return :unconfirmed("the answer was lost") }
+  :accepted(@feed.size)
 }
 
 fn take_step(edit model: Model, step: Step) {
   match step {
     :publish(house, news, minute) => {
       Council.publish(house.name, change_of(news), moment(minute))
-      model.feed.push((house, news, minute))
+      model.feed.push((house, change_of(news), minute))
     }
     :type_in(house, typed, minute) => if model.knows(house) {
       type_in(edit model, house, typed, minute)
@@ -181,9 +257,28 @@ fn take_step(edit model: Model, step: Step) {
       councilfeed.dismiss(
         councilfeed.load().notices.filter(notice => summary(notice).starts_with("{number} "))
       )
-      model.notices.retain(notice => not notice.starts_with("{number} "))
+      model.notices.retain(((notice, _)) => not notice.starts_with("{number} "))
     }
+    :send(minute, trouble) => send(edit model, minute, trouble)
   }
+}
+
+fn send(edit model: Model, minute: Minute, trouble: Trouble) {
+  Council.date = moment(minute)
+  match trouble {
+    :nothing => {}
+    :refuses(house) => Council.refuse(house.name, "not yours")
+    :loses_answer => Council.lose_next_answer()
+    :outage => Council.go_down()
+  }
+
+  earlier = councilfeed.load()
+  report = councilfeed.send()
+  expect report.listings == model.send(minute, trouble) and report.save_error is none
+  expect (councilfeed.load() != earlier) == report.listings.any(sent => sent.outcome is :refused(_))
+
+  Council.come_back()
+  for house in House.all { Council.allow(house.name) }
 }
 
 fn type_in(edit model: Model, house: House, typed: Typed, minute: Minute) {
@@ -231,7 +326,7 @@ fn expect_same(model: Model) {
     }
   }
 
-  expect book.notices.map(summary).sorted() == model.notices.sorted()
+  expect book.notices.map(summary).sorted() == model.notices.map(notice => notice.0).sorted()
   expect book.pending_edits().map(pending => (pending.listing_id, pending.local.value))
     == model.pending_edits()
 }
@@ -249,6 +344,28 @@ test "the package agrees with a plain model" (
   // One house is there from the start, so that most runs have something to edit.
   var model = Model {}
   for step in [Step.publish(:mill, :listed(1), 0), :sync] + steps + [Step.sync] {
+    take_step(edit model, step)
+    expect_same(model)
+  }
+}
+
+// Few of the runs above send for two houses, so these start with an edit of each.
+test "sends agree with the plain model too" (
+  mill: Typed,
+  quay: Typed,
+  steps: List<Step>,
+  last: Trouble,
+) {
+  start: List<Step> = [
+    :publish(:quay, :listed(1), 0),
+    :publish(:mill, :listed(1), 0),
+    :sync,
+    :type_in(:mill, mill, 1),
+    :type_in(:quay, quay, 1),
+  ]
+
+  var model = Model {}
+  for step in start + steps + [Step.send(2, last), :sync, :send(3, :nothing), :sync] {
     take_step(edit model, step)
     expect_same(model)
   }
