@@ -218,3 +218,22 @@ test "processes that share the folder don't overwrite each other" {
   expect confirmed.has(true)
   expect houses.map(house => load().listing(house)?.price == 420) == confirmed
 }
+
+test "sends that share the folder with an edit save their refusal once, and keep the edit" {
+  for house in ["mill", "quay"] { publish_house(house) }
+  _ = sync()
+  raise_price("mill", minute(2))
+  Council.refuse("mill", "not yours")
+
+  confirmed = simulate(only: [], () => tasks.map_index(3, task => {
+    if task > 0 {
+      return with Store = new_store() { councilfeed.send().save_error is none }
+    }
+
+    raise_price("quay", minute(2)) catch councilfeed.StoreError(:busy) { return false }
+    true
+  }))
+
+  expect confirmed[1] and confirmed[2] and load().notices is [:refusal(_)]
+  expect (load().listing("quay")?.price == 420) == confirmed[0]
+}

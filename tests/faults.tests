@@ -1,6 +1,6 @@
 // The rules have to hold whatever fails, and whoever else is using the book.
 
-import councilfeed { Book, Council, Offer, Store }
+import councilfeed { Book, Change, Council, Offer, Store }
 import sim
 import tasks
 
@@ -160,4 +160,86 @@ test "dismissing during a sync or an edit loses neither an unseen conflict nor t
 
   _ = councilfeed.sync()
   expect noticed_records() == if confirmed[0] { [7] } else { [6, 7] }
+}
+
+fn edit_before_sending() {
+  publish_houses()
+  _ = councilfeed.sync()
+  councilfeed.edit_listing("1", :price(150), minute(20))
+  councilfeed.edit_listing("2", :price(150), minute(20))
+  councilfeed.edit_listing("2", :status(:sold(140)), minute(20))
+  Council.date = minute(30)
+}
+
+// Returns the changes that the council has published of this house since it listed it.
+fn published(listing_id: Str) -> List<Change> {
+  Council.page_size = 100
+  Council.repeats = false
+  Council.order = :in_order
+  :page(page) = Council.records_after(record_count) else panic("the stand-in is up")
+  page.records.filter(record => record.listing_id == listing_id).map(record => record.change)
+}
+
+fn expect_each_change_once() {
+  _ = councilfeed.send()
+  expect councilfeed.sync().notices.is_empty() and councilfeed.send().listings.is_empty()
+  expect published("1") == [:repriced(150)] and published("2") == [:repriced(150), :sold(140)]
+}
+
+test "whatever fails, sending again publishes each change once" {
+  edit_before_sending()
+  simulate(() => sim.with_crashes(() => {
+    for _ in 0..2 {
+      _ = councilfeed.send() catch _ {}
+      _ = councilfeed.sync() catch _ {}
+    }
+  }))
+
+  expect_each_change_once()
+}
+
+test "sends that run together, beside a sync, publish each change once" {
+  edit_before_sending()
+  simulate(() => tasks.each_index(3, task => {
+    if task == 0 {
+      _ = councilfeed.sync() catch _ {}
+    }
+
+    _ = councilfeed.send() catch _ {}
+  }))
+
+  expect_each_change_once()
+}
+
+test "a send that races another agency's sale never puts the house back on the market" {
+  edit_before_sending()
+  councilfeed.edit_listing("1", :address("The Old Mill"), minute(20))
+  simulate(() => tasks.each_index(3, task => {
+    match task {
+      0 => {
+        _ = tasks.sleep(0s)
+        Council.publish("1", :sold(90), minute(40))
+      }
+      1 => _ = councilfeed.sync() catch _ {}
+      else => _ = councilfeed.send() catch _ {}
+    }
+  }))
+
+  _ = councilfeed.send()
+  _ = councilfeed.sync()
+  expect councilfeed.load().council_listing("1")?.status == :sold(90)
+}
+
+test "whatever fails, a refusal is saved at most once, and is there if the report says so" {
+  edit_before_sending()
+  Council.refuse("1", "not yours")
+  earlier = councilfeed.load()
+  confirmed = simulate(() => tasks.map_index(2, _ => {
+    report = councilfeed.send() catch _ { return false }
+    report.listings[0].outcome is :refused(_) and report.save_error is none
+  }))
+
+  book = councilfeed.load()
+  expect book.notices is [:refusal(_)] or (book.notices.is_empty() and not confirmed.has(true))
+  expect book.checkpoint == earlier.checkpoint and book.pending_edits() == earlier.pending_edits()
 }
