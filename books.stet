@@ -137,11 +137,26 @@ spec fn Book.is_pending(self, listing_id: Str, local: Edit) -> Bool {
 
 // Returns the ids of the listings with pending edits, in the order of `listing_ids`.
 internal fn Book.pending_ids(self) -> List<Text> {
+  claim every listing_id: Text {
+    result.has(listing_id) == any local in @edits(listing_id) { @is_pending(listing_id, local) }
+  }
+
+  claim every i in 0..result.size { not result[..i].has(result[i]) }
+
   @entries.keys().filter(listing_id => @listing(listing_id) != @council_listing(listing_id))
 }
 
 internal fn Book.held_ids(self) -> Set<Text> {
+  claim every listing_id: Text { result.has(listing_id) == @is_held(listing_id) }
+
   Set.of(@notices.filter_map(notice => notice.held_id()))
+}
+
+internal spec fn Book.is_held(self, listing_id: Str) -> Bool {
+  any notice in @notices {
+    (notice is :conflict(conflict) and conflict.record.listing_id == listing_id)
+      or (notice is :refusal(refusal) and refusal.listing_id == listing_id)
+  }
 }
 
 internal fn Book.changes_to_send(self, listing_id: Str) -> List<Change> {
@@ -235,10 +250,26 @@ internal spec fn Book.follows_dismissal(self, earlier: Book, dismissed: [Notice]
 
 // Adds a notice of each refusal that has none, and returns whether there was any to add.
 internal fn Book.add_refusals(edit self, refusals: [Refusal]) -> Bool {
+  claim @follows_refusals(old self, refusals)
+  claim result == any refusal in refusals { not (old @notices).has(:refusal(refusal)) }
+
   open = Set.of(@notices)
   added = refusals.map(refusal => Notice.refusal(refusal)).filter(notice => not open.has(notice))
   @notices.extend(added)
   not added.is_empty()
+}
+
+// Whether this is `earlier` with a notice added for each of `refusals` that had none, and otherwise
+// the same.
+internal spec fn Book.follows_refusals(self, earlier: Book, refusals: [Refusal]) -> Bool {
+  identical(self, Book { ..earlier, revision: @revision, notices: @notices })
+    and earlier.notices.is_prefix_of(@notices)
+    and every notice: Notice {
+      @notices[earlier.notices.size..].has(notice)
+        == (notice is :refusal(refusal)
+          and refusals.has(refusal)
+          and not earlier.notices.has(notice))
+    }
 }
 
 // Applies the records that follow the checkpoint, up to the first gap, and returns them.
