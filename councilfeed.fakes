@@ -19,8 +19,9 @@ pub shared type StandInCouncil {
   // The order of the records in each page.
   pub order: Order = :in_order,
 
-  // The date of the records that it makes from requests. If it's none, that's the clock's time.
-  pub date: Moment? = none,
+  // The date of the records that it makes from requests. This isn't read from the clock, since
+  // the tests of a program that never sends would then need a new grant.
+  pub date: Moment = Moment.epoch(),
 
   published: List<Record> = [],
   last_numbers: Map<Text, Int> = Map(),
@@ -110,8 +111,7 @@ pub StandInCouncil is Inbox {
     if @refusal_reasons.get(listing_id) is some(reason) { return :answered(:refused(reason)) }
     if changes.is_empty() { return :answered(:refused("there are no changes")) }
 
-    at = @date else Clock.now()
-    for change in changes { @publish(listing_id, change, at) }
+    for change in changes { @publish(listing_id, change, @date) }
     if replace(edit @loses_next_answer, false) or sim.should_fail("council", "lost_answer") {
       return :failed("the answer was lost")
     }

@@ -30,11 +30,10 @@ test "a request's changes are published in order, with the date that the test ch
   ]
 }
 
-test "new records have the clock's time unless the test chooses one" {
+test "new records are dated at the epoch unless the test chooses a date" {
   publish_two()
-  earliest = Clock.now()
   _ = ask("mill", 2)
-  expect new_records() is [record] and earliest <= record.at <= Clock.now()
+  expect new_records() is [record] and record.at == Moment.epoch()
 }
 
 test "a request is stale if its listing has a later record, or the feed ends sooner" {
