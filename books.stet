@@ -160,6 +160,10 @@ internal spec fn Book.is_held(self, listing_id: Str) -> Bool {
 }
 
 internal fn Book.changes_to_send(self, listing_id: Str) -> List<Change> {
+  claim if @council_listing(listing_id) is some(council) and @listing(listing_id) is some(shown) {
+    result == listings.changes_to_send(council, shown)
+  }
+
   entry = @entries.get(listing_id) else return []
   listings.changes_to_send(entry.council, entry.listing())
 }

@@ -84,8 +84,16 @@ pub fn send() -> SendReport fails StoreError uses Inbox, Store, tasks {
   }
 
   claim before Inbox.submit(request) { may_follow_earlier_requests(request) }
+
+  // The report is of the book that it began with.
+  claim before send_listings(book) {
+    load.calls.size == 1 and last load() returned saved and identical(book, saved)
+  }
+
   claim if succeeds {
-    any load() returned saved { tells_of_send(result.listings, saved) }
+    last send_listings(book) returned reports
+      and reports == result.listings
+      and tells_of_send(reports, book)
   }
 
   // All that it saves is the council's refusals, on top of the book that it last loaded.
@@ -94,10 +102,6 @@ pub fn send() -> SendReport fails StoreError uses Inbox, Store, tasks {
       and last send_listings(_) returned reports
       and next.revision == saved.revision + 1
       and next.follows_refusals(saved, refusals_in(reports))
-  }
-
-  claim if succeeds {
-    last send_listings(_) returned reports and reports == result.listings
   }
 
   claim if succeeds {
