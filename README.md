@@ -1,5 +1,5 @@
 # councilfeed
-A Stet package that keeps an agency's listings in step with a council's feed of numbered changes: new listings, price changes, withdrawals and sales. It pulls from the checkpoint that it last saved, stops at any gap until the missing record arrives, and reports local edits that clash with a change.
+A Stet package that keeps an agency's listings in step with a council's feed of numbered changes: new listings, price changes, withdrawals and sales. It pulls from the checkpoint that it last saved, stops at any gap until the missing record arrives, and reports local edits that clash with a change. It can also send those edits to the council.
 
 ## Using it
 Add it with `stet add PATH/TO/THIS/FOLDER council/councilfeed`, and put this line below its entry in your package.stet:
@@ -33,9 +33,10 @@ fn main() {
 |-|-|
 | `sync()` | Pulls a batch and commits it. Its report has the records `applied`, the `checkpoint`, the open `notices` and why it stopped. |
 | `pull()` | Returns a batch that's applied but not saved. Look at its `book` and `report`, and then `commit()` or `cancel()` it. Doing neither doesn't compile. |
-| `load()` | Returns the saved book, which has `checkpoint`, `notices`, `listing_ids()`, `listing(id)`, `council_listing(id)` and `edits(id)`. |
+| `load()` | Returns the saved book, which has `checkpoint`, `notices`, `listing_ids()`, `listing(id)`, `council_listing(id)`, `edits(id)` and `pending_edits()`. |
 | `edit_listing(id, :price(420_000), Clock.now())` | Saves a local edit of the `:address`, `:price` or `:status`, unless it's late. |
 | `drop_edit(id, :price)` | Goes back to the council's value. |
+| `send()` | Sends the pending edits to the council, and reports on each of their listings. |
 | `dismiss(notices)` | Clears notices, which otherwise stay in the book and in every report. Pass only those that someone has seen. |
 | `printable(text)` | Makes an id or an address safe to print, in the way that a notice does. |
 
@@ -53,11 +54,40 @@ fn main() {
 | gives it the same value | no conflict | no conflict |
 | changes another field | `:both_apply` | no conflict |
 
-**Ids and addresses** are saved, and given to your program, exactly as the council sent them. In the wording of a notice or an error, a line feed in one is shown as `\n`, and any other control character (U+0000 to U+001F, and U+007F to U+009F) by its number, as in `\u{1b}`. If you print one yourself, pass it through `printable`, as the demo's list does.
+**Ids and addresses** are saved, and given to your program, exactly as the council sent them. In the wording of a notice, an error or a send's report, a line feed in one, or in a refusal's reason, is shown as `\n`, and any other control character (U+0000 to U+001F, and U+007F to U+009F) by its number, as in `\u{1b}`. If you print one yourself, pass it through `printable`, as the demo's list does.
 
-`FolderStore` rewrites one JSON file at each save, so with 500,000 listings an edit took 0.6 s, and the file was 120 MB. To use your own database or transport, implement the `Store` or `Council` port in councilfeed.stet. A book can be written as JSON.
+`FolderStore` rewrites one JSON file at each save, so with 500,000 listings an edit took 0.6 s, and the file was 120 MB. To use your own database or transport, implement the `Store` or `Council` port in councilfeed.stet, or `Inbox` in sending.stet. A book can be written as JSON.
+
+## Sending edits
+An edit is *pending* if its value differs from the council's in the book. `pending_edits()` lists them by listing, and then by address, price and status. Only `send()` sends them, through the `Inbox` port, so a program that never sends needn't provide that or allow its request. One that does imports `Inbox`, and adds this to the `main` above:
+
+```stet
+body = grants.json_body([:text("listing_id"), :any("seen"), :any("changes")])
+changes = grants.post("/changes", body).max_calls(Int.max_value())
+
+with grants.Site = grants.allow(api, [changes]), Inbox = WebCouncil {}, Store = store {
+  report = councilfeed.send()
+  for listing in report.listings { Console.print("{listing}") }
+  if report.save_error is some(e) { Console.print("can't keep the refusals: {e}") }
+}
+```
+
+A send works from the book as it was when it began, and makes at most one request for each listing. If the listing shows as for sale, and its address or status is pending, that has one new listing with the address and price that it shows. Otherwise it has a price change if the price is pending, and then a withdrawal or a sale if the status is. For each listing with pending edits, the report has the `listing_id`, the `changes` that were sent and an `outcome`:
+
+| Outcome | What happened |
+|-|-|
+| `:accepted(n)` | The changes were published, and the last is record n. The edits stay pending until a sync brings those records, which meet your edits like anyone else's. |
+| `:stale` | The listing has a record above your checkpoint, or the feed ends below it. Sync first. |
+| `:refused(why)` | Nothing was published. The edits stay, and the refusal is saved as a notice. |
+| `:unconfirmed(why)` | There was no usable answer, so the changes may have been published. The send makes no more requests. It's safe to send again, since the request is stale if they were. |
+| `:not_tried` | It needed a request, but an earlier listing was unconfirmed. |
+| `:held` | It has an open conflict or refusal, and gets no request until those are dismissed. |
+| `:unsendable` | Only its address is pending, and it's sold or withdrawn. Sending that would put it back on the market. |
+
+**A send only fails** if the book can't be loaded at the start. It saves its refusals after its last request, on top of whatever was saved meanwhile, and tries for about 13 s while the store is busy. If they can't be saved, the report has a `save_error`, and the next send may ask for those listings again. With no refusal, it saves nothing.
 
 ## Limits
+- Once a book has a refusal, versions from before `send` refuse to load it from a `FolderStore`, until that notice is dismissed.
 - A book that was saved before last changes were kept still loads, but doesn't know them. So no edit of a field is late until the council next gives that field a value, and a late edit that's already in the book stays. Once a book has a last change, those earlier versions refuse to load it from a `FolderStore`.
 - Separate pulls aren't compared. If two get different records under one number, the first pull that gets just one version applies it, and a version that comes later is ignored without a notice.
 - A feed that starts its numbers again can't be told from the old one. Syncs stop with `:council_behind` until it reaches the checkpoint, and then carry on from there, without its earlier records.
@@ -91,7 +121,15 @@ test "a sale waits for the record before it" with councilfeed {
 }
 ```
 
-Inside `simulate`, both stand-ins also fail by themselves.
+The stand-in council is also the `Inbox`. It takes requests by the rules below, counts the records that it holds back, and fails them while it's down.
+
+| In a test | What it does |
+|-|-|
+| `Council.date = Clock.now()` | Sets the date of the records that it makes from requests. Until you do, that's the epoch. |
+| `Council.refuse("mill", "not yours")` | Refuses that listing's requests until `Council.allow("mill")`. |
+| `Council.lose_next_answer()` | Publishes the next request that it accepts, and loses the answer. |
+
+Inside `simulate`, both stand-ins also fail by themselves, and the council loses answers.
 
 ## The feed
 `GET /records?after=N` returns the next few records, and the highest number that the council has given out. A page that can't be read in full counts as an outage, and so does one over 16 MiB, unless you raise that with your rule's `with_limits`.
@@ -106,6 +144,14 @@ Inside `simulate`, both stand-ins also fail by themselves.
 ]}
 ```
 
+`POST /changes` asks the council to publish all of a listing's changes or none, and to date them itself. `seen` is the book's checkpoint.
+
+```json
+{"listing_id": "mill", "seen": 2, "changes": [{"repriced": 420000.00}]}
+```
+
+It answers `{"accepted": 3}` with the last new record's number, `{"refused": "why"}`, or `"stale"` if the listing has a record above `seen` or the feed ends below it. Any other body, or a status that isn't 2xx, leaves the listing unconfirmed. So does a request over 1 MiB, unless you raise that with your body rule's `with_max_size`.
+
 ## The demo
 demo/main.stet is an agency's command, and demo/council.py a council for it to call. The listings go in tmp/agency.
 
@@ -117,8 +163,14 @@ tmp/demo price mill 420000
 kill $!; sleep 1; python3 demo/council.py & sleep 1
 tmp/demo sync               # catches up, and reports that our price was kept
 tmp/demo list
+tmp/demo pending            # mill: price 420000.00
+tmp/demo send               # mill is held
+tmp/demo dismiss
+tmp/demo send               # mill is accepted as 5
 kill $!
 ```
+
+`send` exits with 0 if every listing was accepted or none was pending, and otherwise with 3. With 500,000 listings to send, it took 150 s and 390 MB.
 
 ## What's proved
 **A batch,** whether `pull` returns it or `sync` saves it:
@@ -137,15 +189,25 @@ kill $!
 - `edit_listing` and `drop_edit` change the edit of one field of one listing, and `dismiss` removes just the notices that it's given. The other edits and notices, the council's listings, their last changes and the checkpoint stay as they were. Unless the load fails, the listing is unknown, the edit is late or there are no notices to dismiss, each saves once, and succeeds exactly when the store confirms it.
 - `edit_listing` fails with `LateEdit` exactly when the edit is late in the book that it loaded. It then gives that listing and that last change, and hasn't tried to save.
 - No book has an edit that hides a newer change, if the book knows of it as that field's last change.
-- Nothing else in the package calls the store's `save`, and each save has the revision after the one that was loaded. A call that fails with `:busy` has either not tried to save, or was told `busy` by the store. A store that can't be read is never taken for an empty one.
+- Apart from a send, nothing else in the package calls the store's `save`, and each save has the revision after the one that was loaded. A call that fails with `:busy` has either not tried to save, or was told `busy` by the store. A store that can't be read is never taken for an empty one.
 - A listing shows its edits, and the council's values in its other fields.
 - No number in a page or a saved book can make these calls overflow.
+
+**A send:**
+- `pending_edits()` has just the edits whose values differ from the council's.
+- Nothing else in the package calls the `Inbox`.
+- Each request has the checkpoint of the book that the send began with, and only values that its listing shows in that book. That listing has no open conflict or refusal there.
+- A request's changes are those given above. They'd leave the council with the listing as it's shown, apart from the address of a sold or withdrawn one.
+- No listing gets two calls to the `Inbox`, and there's none after one that wasn't answered.
+- The report has each listing with pending edits once, and no other. Each has the changes that were sent, and the outcome that the table above gives for that book and the council's answer.
+- All that it saves is the book that it last loaded, with a notice added for each of its refusals that had none. So it changes no checkpoint, listing or edit, and loses no notice. With no refusal it saves nothing.
+- There's a `save_error` exactly when it has a refusal that isn't known to be saved. It only fails if its first load does.
 
 **`FolderStore`:**
 - It only writes the book after it has taken the lock and then found the revision before this one in the file, or no file for the first. It answers `saved` only after that write has succeeded, and `busy` only if it wrote no book.
 - It only answers `empty` if the file is missing, so a book that was lost looks like a new one. If a load finds a book in a file that a save wrote, it's the same book, and the folder has been synced.
 
-**Where the proofs stop.** Each is about one call, and takes the council's and the store's answers as they come. So they don't show that the council tells the truth or gives two pulls the same record, or that a store of your own keeps the promises in the `Store` port. They assume that your providers don't call the ports or this package themselves, that Stet's libraries are right, and that memory and time don't run out. Most say nothing about a call that panics, is canceled or never ends.
+**Where the proofs stop.** Each is about one call, and takes the council's and the store's answers as they come. So they don't show that the council tells the truth, gives two pulls the same record or answers `stale` when it should, or that a store of your own keeps the promises in the `Store` port. They assume that your providers don't call the ports or this package themselves, that Stet's libraries are right, and that memory and time don't run out. Most say nothing about a call that panics, is canceled or never ends.
 
 ## What's checked at run time
 - The numbers and prices in a page or a saved book are tested as they're read, and so is that a saved field has neither two different edits nor a late one.
@@ -154,6 +216,8 @@ kill $!
 - That a save is all or nothing and outlasts a power cut, that the lock is held until the write ends, and that tasks and processes don't overwrite each other. Both stores here are simulated with faults and races.
 - That `FolderStore` reads a book's revision from its file correctly, accepts a good save or load, and refuses a damaged file.
 - That a book from before last changes were kept still loads, with all that it had.
-- That a notice is only added once, which is compared with a plain model. The order of the ids and of new notices.
+- That no change is published twice, and no unseen record is overwritten, which takes the council's rules as well as ours. Sends to the stand-in are simulated with lost answers, crashes and races.
+- That a notice is only added once, which is compared with a plain model, and that a send tries again to save when the store is busy. The order of the ids, of new notices, of pending edits and of a send's requests.
 - That a download ends, even if the feed keeps growing.
-- Reading the feed over HTTP, the wording of notices, errors and reasons (including their control characters), the stand-ins and the demo.
+- That a program that never sends needs no new grant.
+- Reading the feed and posting each request just once over HTTP, the wording of notices, errors, reports and reasons (including their control characters), the stand-ins and the demo.
