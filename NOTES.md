@@ -1,7 +1,7 @@
 # Notes
 
 ## Open questions
-- Which HTTP status comes with `"stale"` or a refusal? The ticket gives none, so an answer only counts with a 2xx status, as a page does. If the council uses 409 or 422, those listings are unconfirmed, and each send stops at the first of them.
+- Should a quiet record be reported when our newer edit is kept over it? The ticket says that a quiet record raises no conflict, but rule 4 says that I'm told, so that one conflict is still raised. Without it, another agency's sale or price could be hidden by our edit, and then overwritten by our next send, with nobody told. The cost is that our own record still conflicts if we sent a field and then gave it another value before the sync. A sent address does that too, for the price and the status, since it goes as a new listing. Could that conflict at least be dropped when the record only repeats the council's value for the field?
 
 ## Rules that must always hold
 1. The records that are applied run on from the saved checkpoint without a break.
@@ -28,7 +28,9 @@
 - An edit with the same time as a change counts as the newer one.
 - An older edit that disagrees with an incoming change gives way, and that's reported as a conflict. If the council already had the edit's value, as when the edit only repeated it, it gives way with no conflict.
 - A newer edit is kept with no conflict if the change says the same thing.
-- A newer edit is a conflict if the change is to another field of the listing, and both take effect.
+- A record is quiet if its listing, with our edits on top, shows the same address, price and status just after it as just before. Each record is judged by itself, in its turn, whoever it came from.
+- A newer edit is a conflict if the change is to another field of the listing and isn't quiet, and both take effect.
+- A quiet record raises no conflict, apart from rule 4's, with a newer edit of a field that it gives another value. It's applied like any other, and notices that are already saved stay.
 - An edit is refused as late if its field's last change is dated after it and gave another value. A record that repeats a field's value is still its last change.
 - Only a listing that the council has listed can be edited.
 - A second edit of a field takes the place of the first, whatever their times, unless it's refused as late.
@@ -40,6 +42,7 @@
 - A saved file that's damaged, or has a field that this version doesn't know, can't be loaded. It's never taken for an empty book.
 - An edit is pending if its value differs from the council's in the book. An edit that the council has accepted stays pending until a sync brings its record.
 - A send works from the book as it was at its start, and makes at most one request for each listing with pending edits. After one that's unconfirmed it makes no more, and a later listing that needed none is still reported as held or unsendable.
+- The council gives all three of its answers to a request with a 2xx status. Any other status leaves the listing unconfirmed.
 - A conflict or a refusal holds its listing until it's dismissed, whichever field it's about. A notice of a record for a listing that wasn't listed holds nothing.
 - The address of a sold or withdrawn listing isn't sent.
 - A send saves its refusals together, after its last request. One that's the same as an open notice isn't added again, and if there's no new one, nothing is saved.
