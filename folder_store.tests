@@ -112,6 +112,32 @@ test "a book that was saved without last changes loses nothing, and learns each 
   expect book.last_change("mill", :price) is none and book.last_change("mill", :address) is none
 }
 
+// The version that raised conflicts over quiet records saved this, after it had sent two edits.
+const book_with_quiet_conflicts = `{"revision":4,"checkpoint":4,"notices":[{"conflict":{"record":{"sequence":3,"listing_id":"mill","at":"2027-01-04T09:59:00.000Z","change":{"repriced":420000.00}},"local":{"value":{"status":"withdrawn"},"at":"2027-01-04T10:00:00.000Z"},"outcome":"both_apply"}},{"conflict":{"record":{"sequence":4,"listing_id":"mill","at":"2027-01-04T09:59:00.000Z","change":"withdrawn"},"local":{"value":{"price":420000.00},"at":"2027-01-04T10:00:00.000Z"},"outcome":"both_apply"}}],"entries":{"mill":{"council":{"address":"1 Mill Lane","price":420000.00,"status":"withdrawn"},"edits":[{"value":{"price":420000.00},"at":"2027-01-04T10:00:00.000Z"},{"value":{"status":"withdrawn"},"at":"2027-01-04T10:00:00.000Z"}],"stamps":{"listed":{"sequence":1,"at":"2027-01-04T09:00:00.000Z"},"price":{"sequence":3,"at":"2027-01-04T09:59:00.000Z"},"status":{"sequence":4,"at":"2027-01-04T09:59:00.000Z"}}},"quay":{"council":{"address":"2 Quay Street","price":700000.00,"status":"for_sale"},"edits":[],"stamps":{"listed":{"sequence":2,"at":"2027-01-04T09:00:00.000Z"}}}}}`
+
+test "conflicts that were saved over quiet records stay until they're dismissed" {
+  Fs.files["agency/book.json"] = copy book_with_quiet_conflicts.bytes
+  at = time.parse("2027-01-04T09:00:00Z") else panic("that's a time")
+  Council.publish("mill", :listed(Offer { address: "1 Mill Lane", price: 400_000 }), at)
+  Council.publish("quay", :listed(Offer { address: "2 Quay Street", price: 700_000 }), at)
+  Council.publish("mill", :repriced(420_000), at + 59m)
+  Council.publish("mill", :withdrawn, at + 59m)
+
+  notices = load().notices
+  expect notices.map(notice => "{notice}") == [
+    "conflict on mill: our status withdrawn was set without knowing of record 3 (repriced to 420000.00)",
+    "conflict on mill: our price 420000.00 was set without knowing of record 4 (withdrawn)",
+  ]
+
+  expect sync().notices == notices
+
+  Council.publish("mill", :withdrawn, at + 2h)
+  expect sync().checkpoint == 5 and load().notices == notices
+
+  with Store = new_store() { councilfeed.dismiss(notices) }
+  expect sync().notices.is_empty()
+}
+
 test "a damaged file is neither read as empty nor overwritten" {
   publish_house("mill")
   damaged = each("", `{"revision": 1, "checkpoint": 1`, `{"revision": 1}`)
