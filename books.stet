@@ -403,9 +403,25 @@ spec fn Book.raises(self, notice: Notice, record: Record, ahead: [Record]) -> Bo
     :conflict(conflict) => conflict.record == record
       and @has_edit_after(record.listing_id, conflict.local, ahead)
       and council is some(listing)
-      and conflict.is_due(listing)
+      and conflict.is_due(listing, @is_quiet(record, ahead))
     :refusal(_) => false
   }
+}
+
+// This is `Entry.is_quiet` for the record's listing, once the records `ahead` have been applied.
+spec fn Book.is_quiet(self, record: Record, ahead: [Record]) -> Bool {
+  listing_id = record.listing_id
+  council = @council_listing_after(listing_id, ahead)
+  every local: Edit {
+    if @has_edit_after(listing_id, local, ahead) { not is_overruled_by(local, record) }
+  }
+    and every field: Field {
+      if new_value(record.change, field) is some(value) and council?.has(value) == false {
+        any local: Edit {
+          @has_edit_after(listing_id, local, ahead) and local.value.field() == field
+        }
+      }
+    }
 }
 
 // Whether each edit in `earlier` is still here, or is reported as replaced by one of `records`, or
@@ -441,14 +457,16 @@ spec fn Book.shows_all(self, earlier: Book, records: [Record]) -> Bool {
 }
 
 // Whether each edit in `earlier` is either still here, with a conflict for each of `records` that's
-// no newer and doesn't say the same, or has given way to a newer record that disagrees with it.
+// no newer and disagrees with it, or has given way to a newer record that disagrees with it.
 spec fn Book.respects_edits(self, earlier: Book, records: [Record]) -> Bool {
   every listing_id, entry in earlier.entries {
     every local in entry.edits {
       if @has_edit(listing_id, local) {
         every record in records {
-          if record.listing_id == listing_id and record.at <= local.at {
-            new_value(record.change, local.value.field()) == local.value or @reports(record, local)
+          if record.listing_id == listing_id
+              and record.at <= local.at
+              and new_value(record.change, local.value.field()) is some(value) {
+            value == local.value or @reports(record, local)
           }
         }
       } else {
@@ -489,6 +507,7 @@ fn Book.apply_next(edit self, record: Record) {
   }
 
   if edit @entries.get(record.listing_id) is some(entry) {
+    prove entry.is_quiet(record) == (old self).is_quiet(record, [record][..0])
     conflicts = entry.apply(record)
     @notices.append(conflicts.map(conflict => Notice.conflict(conflict)))
   } else if Entry.listed_by(record) is some(entry) {

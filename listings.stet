@@ -20,7 +20,7 @@ pub data Edit { value: Value, at: Moment }
 pub type Outcome =
   | edit_kept      // The edit is newer, so the listing still shows it and not the council's value.
   | edit_replaced  // The edit is older, so the listing now shows the council's value.
-  | both_apply     // The edit is newer, and the record changed another field.
+  | both_apply     // The edit is newer, and the record changed what another field shows.
 
 pub data Conflict { record: Record, local: Edit, outcome: Outcome }
 
@@ -158,11 +158,11 @@ pub spec fn is_overruled_by(local: Edit, record: Record) -> Bool {
 
 // Whether this conflict is to be reported, with this outcome, when its record meets its edit.
 // `council` is the council's version before the record.
-pub spec fn Conflict.is_due(self, council: Listing) -> Bool {
+pub spec fn Conflict.is_due(self, council: Listing, is_quiet: Bool) -> Bool {
   incoming = new_value(@record.change, @local.value.field())
   match @outcome {
     :edit_kept => @record.at <= @local.at and incoming is some(value) and value != @local.value
-    :both_apply => @record.at <= @local.at and incoming is none
+    :both_apply => @record.at <= @local.at and incoming is none and not is_quiet
     :edit_replaced => is_overruled_by(@local, @record) and not council.has(@local.value)
   }
 }
@@ -322,6 +322,16 @@ pub fn Entry.drop_edit(edit self, field: Field) {
   @edits.retain(local => local.value.field() != field)
 }
 
+// Whether the record overrules no edit, and only has new values for fields that edits cover.
+// `apply` claims that those are just the records after which the listing shows the same as before.
+pub spec fn Entry.is_quiet(self, record: Record) -> Bool {
+  every local in @edits { not is_overruled_by(local, record) } and every field: Field {
+    if new_value(record.change, field) is some(value) and not @council.has(value) {
+      any local in @edits { local.value.field() == field }
+    }
+  }
+}
+
 // Applies a record to the council's version, and returns its conflicts with the edits.
 pub fn Entry.apply(edit self, record: Record) -> List<Conflict> {
   claim changed(old @council, record.change) == @council
@@ -337,18 +347,22 @@ pub fn Entry.apply(edit self, record: Record) -> List<Conflict> {
     @edits.has(local) == ((old @edits).has(local) and not is_overruled_by(local, record))
   }
 
+  spec is_quiet = (old self).is_quiet(record)
+  claim is_quiet == (@listing() == old @listing())
   claim every conflict: Conflict {
     result.has(conflict)
       == (conflict.record == record
         and (old @edits).has(conflict.local)
-        and conflict.is_due(old @council))
+        and conflict.is_due(old @council, is_quiet))
   }
 
-  // An edit that isn't older than the record stays, and is reported unless they say the same thing.
+  // An edit that isn't older than the record stays. It's reported unless they say the same thing,
+  // or the record is quiet and leaves its field alone.
   claim every local in old @edits {
     if local.at >= record.at {
       @edits.has(local)
         and (new_value(record.change, local.value.field()) == local.value
+          or (is_quiet and new_value(record.change, local.value.field()) is none)
           or result.any(conflict => conflict.record == record and conflict.local == local))
     }
   }
@@ -360,11 +374,26 @@ pub fn Entry.apply(edit self, record: Record) -> List<Conflict> {
       or result.has(Conflict { record, local, outcome: :edit_replaced })
   }
 
+  // A record that only gives values that the listing already shows, as ours do when they come back,
+  // troubles nobody.
+  claim if (old @listing()).shows(record.change) { result.is_empty() }
+
+  // An edit never hides one of the record's values without a report.
+  claim @listing().shows(record.change) or not result.is_empty()
+
+  shown = @listing()
   var conflicts = List<Conflict>()
   for local in @edits {
     if outcome_of(local, record, @council) is some(outcome) {
       conflicts.push(Conflict { record, local, outcome })
     }
+  }
+
+  prove every conflict: Conflict {
+    conflicts.has(conflict)
+      == (conflict.record == record
+        and @edits.has(conflict.local)
+        and conflict.is_due(@council, false))
   }
 
   // An edit that the council agrees with has to stay too. The next record may be dated earlier than
@@ -376,6 +405,11 @@ pub fn Entry.apply(edit self, record: Record) -> List<Conflict> {
   }
 
   @stamps.add(record)
+  prove is_quiet == (@listing() == shown)
+
+  // A quiet record raises no conflict, except with an edit that hides it. Our next send would
+  // overwrite that record, which may be someone else's sale, so a person has to be told.
+  if @listing() == shown { conflicts.retain(conflict => conflict.outcome is :edit_kept) }
   conflicts
 }
 

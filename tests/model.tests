@@ -129,26 +129,41 @@ fn Model.sync(edit self) {
     (house, change, minute) = copy @feed[@checkpoint]
     @checkpoint += 1
     if @knows(house) or change is :listed(_) {
-      for field in Field.all { @receive(house, field, change, minute) }
+      earlier = @listing(house)
+      conflicts = Field.all.filter_map(field => @receive(house, field, change, minute))
+      is_quiet = @listing(house) == earlier
+      for (mine, outcome) in conflicts {
+        // Rule 4 in NOTES.md holds for a quiet record too.
+        if not is_quiet or outcome == :edit_kept { @note(house, mine, outcome) }
+      }
     } else {
       @notices.push(("{@checkpoint} unknown", none))
     }
   }
 }
 
-fn Model.receive(edit self, house: House, field: Field, change: Change, minute: Minute) {
+// Returns the edit of this field that the change conflicts with, and how that ends.
+fn Model.receive(
+  edit self,
+  house: House,
+  field: Field,
+  change: Change,
+  minute: Minute,
+) -> (Value, Outcome)? {
   key = (house, field)
+  var conflict: (Value, Outcome)? = none
   incoming = Map.of_pairs(values_set_by(change)).get(field).map(value => copy value)
   if @edits.get(key) is some((mine, edited)) and incoming != mine {
     if edited >= minute {
-      @note(house, mine, if incoming is none { :both_apply } else { :edit_kept })
+      conflict = (mine, if incoming is none { :both_apply } else { :edit_kept })
     } else if incoming is not none {
-      if @council.get(key) != mine { @note(house, mine, :edit_replaced) }
+      if @council.get(key) != mine { conflict = (mine, :edit_replaced) }
       _ = @edits.swap_remove(key)
     }
   }
 
   if incoming is some(value) { @council[key] = value }
+  conflict
 }
 
 fn Model.note(edit self, house: House, mine: Value, outcome: Outcome) {
@@ -157,6 +172,10 @@ fn Model.note(edit self, house: House, mine: Value, outcome: Outcome) {
 
 fn Model.shown(self, house: House, field: Field) -> Value? {
   @pending(house, field) else @council.get((house, field))
+}
+
+fn Model.listing(self, house: House) -> List<Value> {
+  Field.all.filter_map(field => @shown(house, field))
 }
 
 fn Model.changes_for(self, house: House) -> List<Change> {

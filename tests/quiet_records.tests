@@ -1,6 +1,9 @@
 // Records that leave their listing showing just what it did.
 
-import councilfeed { Change, Council, Offer, SendOutcome, Value, load, send, sync }
+import councilfeed {
+  Change, ChangeRequest, Council, Inbox, LastChange, LateEdit, Offer, Price, SendOutcome, Value,
+  load, send, sync,
+}
 import time
 
 with councilfeed
@@ -23,6 +26,69 @@ fn sync_and_edit_mill(values: [Value]) {
 fn sync_notices() -> List<Text> { sync().notices.map(notice => "{notice}") }
 
 fn send_outcomes() -> List<SendOutcome> { send().listings.map(report => report.outcome) }
+
+fn pending() -> List<Value> { load().pending_edits().map(pending => pending.local.value) }
+
+test "our own price coming back doesn't hold a later withdrawal" {
+  sync_and_edit_mill([:price(420_000)])
+  Council.date = at("10:05")
+  expect send_outcomes() == [:accepted(3)]
+  councilfeed.edit_listing("mill", :status(:withdrawn), at("10:10"))
+
+  report = sync()
+  expect report.applied.map(record => record.sequence) == [3] and report.notices.is_empty()
+  expect send_outcomes() == [:accepted(4)]
+  expect Inbox.submit.calls.last()?.args.request
+    == ChangeRequest { listing_id: "mill", seen: 3, changes: [:withdrawn] }
+}
+
+test "two edits that are sent together, and dated before we made them, raise no conflict" {
+  sync_and_edit_mill([:price(420_000), :status(:withdrawn)])
+  Council.date = at("09:59")
+  Council.page_size = each(1, 100)
+  expect send_outcomes() == [:accepted(4)]
+
+  report = sync()
+  expect report.applied.map(record => record.sequence) == [3, 4] and report.notices.is_empty()
+  expect pending().is_empty()
+}
+
+test "a quiet record moves the checkpoint, and is its field's last change" {
+  sync_and_edit_mill([:status(:withdrawn)])
+  Council.publish("mill", :repriced(400_000), at("09:30"))
+  report = sync()
+  expect report.checkpoint == 3 and report.notices.is_empty()
+  expect pending() == [:status(:withdrawn)]
+
+  expect councilfeed.edit_listing("mill", :price(420_000), at("09:15")) fails LateEdit(refusal)
+    and refusal.last_change == LastChange { sequence: 3, at: at("09:30"), value: :price(400_000) }
+}
+
+test "each record is judged by itself, however they're split into pages and syncs" {
+  sync_and_edit_mill([:status(:withdrawn)])
+  Council.page_size = each(1, 100)
+  syncs_between = each(false, true)
+  prices: List<Price> = [380_000, 380_000, 400_000]
+  for price in prices {
+    Council.publish("mill", :repriced(price), at("09:30"))
+    if syncs_between { _ = sync() }
+  }
+
+  expect sync_notices() == [
+    "conflict on mill: our status withdrawn was set without knowing of record 3 (repriced to 380000.00)",
+    "conflict on mill: our status withdrawn was set without knowing of record 5 (repriced to 400000.00)",
+  ]
+}
+
+test "a record that replaces an edit isn't quiet, even if it repeats the council's value" {
+  sync_and_edit_mill([:price(420_000)])
+  councilfeed.edit_listing("mill", :status(:withdrawn), at("12:00"))
+  Council.publish("mill", :repriced(400_000), at("11:00"))
+  expect sync_notices() == [
+    "conflict on mill: our price 420000.00 gave way to record 3 (repriced to 400000.00)",
+    "conflict on mill: our status withdrawn was set without knowing of record 3 (repriced to 400000.00)",
+  ]
+}
 
 test "a record that changes what the listing shows is a conflict, and holds it" {
   sync_and_edit_mill([:price(420_000)])
@@ -56,4 +122,11 @@ test "a record that only looks quiet because our edit hides it is reported, and 
   expect sync().notices is [:conflict(conflict)] and conflict.outcome == :edit_kept
   expect load().listing("mill") == shown
   expect send_outcomes() == [:held]
+}
+
+test "a quiet record that one edit hides is no conflict with the others" {
+  sync_and_edit_mill([:price(420_000), :status(:withdrawn)])
+  Council.publish("mill", :repriced(380_000), at("09:30"))
+  expect sync_notices()
+    == ["conflict on mill: our price 420000.00 was kept over record 3 (repriced to 380000.00)"]
 }
