@@ -52,7 +52,13 @@ fn main() {
 |-|-|-|
 | gives the field another value | `:edit_kept` | `:edit_replaced`, with no conflict if the council already had your value |
 | gives it the same value | no conflict | no conflict |
-| changes another field | `:both_apply` | no conflict |
+| changes another field | `:both_apply`, with no conflict if the record is quiet | no conflict |
+
+**A quiet record raises no conflict, unless your edit hides it.** A record is *quiet* if its listing, with your edits on top, shows the same address, price and status just after it's applied as just before. That's so when a change that you sent comes back, or when the council repeats a value.
+- It doesn't matter who the record came from. Each is judged by itself, in its turn, however the records are split into pages or syncs.
+- A quiet record is applied like any other. It's in the report, moves the checkpoint, changes the council's version of the listing, and is the last change of the fields that it gives.
+- A record for a listing that was never listed is still reported, and notices that are already saved stay until they're dismissed.
+- `:edit_kept` is still reported. There the listing only shows the same because your edit hides the record's value, and your next send would overwrite it. That record may be your own, if you sent a field and then gave it another value before the sync. A new listing, which is how an address is sent, has all three fields.
 
 **Ids and addresses** are saved, and given to your program, exactly as the council sent them. In the wording of a notice, an error or a send's report, a line feed in one, or in a refusal's reason, is shown as `\n`, and any other control character (U+0000 to U+001F, and U+007F to U+009F) by its number, as in `\u{1b}`. If you print one yourself, pass it through `printable`, as the demo's list does.
 
@@ -178,7 +184,7 @@ kill $!
 - Its listings are the saved ones, changed by those records in order and by nothing else. No other listing appears, goes or changes. A record for a listing that was never listed changes none, and is reported.
 - Each field's last change is the last of those records that gave it a value, or else the one that was saved.
 - It has no new edits, and loses one exactly when a newer record gives that field another value. That's reported in the same book, unless the council's value just before that record was the edit's own.
-- It keeps all the earlier notices, and adds just those that are due, with the outcomes in the table above.
+- It keeps all the earlier notices, and adds just those that are due, with the outcomes in the table above. So a quiet record raises no conflict but `:edit_kept`, and a record whose values the listing already shows raises none. No edit hides one of a record's values without a conflict.
 - If it has no records, as when they're all repeats or beyond a gap, its book is the saved one, and nothing is saved.
 - It has every record that the download took, and its reason for stopping is true. `:caught_up` means that it has all that the first page told of. `:disputed` means that the council sent two different versions of the very next record. Any other reason means that it was asked for that record, and its answer bears the reason out.
 

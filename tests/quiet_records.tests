@@ -130,3 +130,16 @@ test "a quiet record that one edit hides is no conflict with the others" {
   expect sync_notices()
     == ["conflict on mill: our price 420000.00 was kept over record 3 (repriced to 380000.00)"]
 }
+
+test "our own record is still reported if we gave one of its fields another value after sending" {
+  (sent, later): (Value, Value) =
+    each((:price(420_000), :price(430_000)), (:address("1a Mill Lane"), :status(:withdrawn)))
+
+  sync_and_edit_mill([sent])
+  Council.date = at("10:05")
+  expect send_outcomes() == [:accepted(3)]
+  councilfeed.edit_listing("mill", later, at("10:10"))
+  expect sync().notices is [:conflict(conflict)]
+    and conflict.outcome == :edit_kept
+    and conflict.local.value == later
+}
