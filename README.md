@@ -225,5 +225,5 @@ kill $!
 - That no change is published twice, and no unseen record is overwritten, which takes the council's rules as well as ours. Sends to the stand-in are simulated with lost answers, crashes and races.
 - That a notice is only added once, which is compared with a plain model, and that a send tries again to save when the store is busy. The order of the ids, of new notices, of pending edits and of a send's requests.
 - That a download ends, even if the feed keeps growing.
-- That a program that never sends needs no new grant.
+- That a program that never sends needs no new grant. That takes over a minute, so run `sh slow/never_sends.sh` by hand.
 - Reading the feed and posting each request just once over HTTP, the wording of notices, errors, reports and reasons (including their control characters), the stand-ins and the demo.
