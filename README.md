@@ -180,38 +180,46 @@ kill $!
 
 ## What's proved
 **A batch,** whether `pull` returns it or `sync` saves it:
-- Its records are numbered from the saved checkpoint without a break, and its checkpoint is the number of the last. So none is applied twice, and none after a gap. Each came from the council, and no page of that pull had a different record with its number.
+- Its records are numbered from the saved checkpoint without a break, and its checkpoint is the number of the last. So none is applied twice, and none after a gap.
+- Each record came from the council, and no page of that pull had a different record with its number.
 - Its listings are the saved ones, changed by those records in order and by nothing else. No other listing appears, goes or changes. A record for a listing that was never listed changes none, and is reported.
 - Each field's last change is the last of those records that gave it a value, or else the one that was saved.
-- It has no new edits, and loses one exactly when a newer record gives that field another value. That's reported in the same book, unless the council's value just before that record was the edit's own.
-- It keeps all the earlier notices, and adds just those that are due, with the outcomes in the table above. So a quiet record raises no conflict but `:edit_kept`, and a record whose values the listing already shows raises none. No edit hides one of a record's values without a conflict.
+- It adds no edits. It removes one exactly when a newer record gives that field another value, and saves a conflict about it. But there's no conflict if the council already had the edit's value. So if you send a change and edit it back before the next sync, and the council dates the change after that edit, your edit is removed and you aren't told.
+- It keeps all the earlier notices, and adds just the conflicts in the table under "A conflict", and the notices of records for unlisted ids.
+- The only conflict that a quiet record can raise is `:edit_kept`. A record whose values the listing already shows raises none.
+- If an edit hides one of a record's values when that record is applied, there's a conflict.
 - If it has no records, as when they're all repeats or beyond a gap, its book is the saved one, and nothing is saved.
-- It has every record that the download took, and its reason for stopping is true. `:caught_up` means that it has all that the first page told of. `:disputed` means that the council sent two different versions of the very next record. Any other reason means that it was asked for that record, and its answer bears the reason out.
+- It only stops for a true reason. With `:caught_up`, it has every record up to the latest that the first page told of. With `:disputed`, the council sent two versions of the next record. Otherwise the council was asked for the next record, and left it out, had a feed that ends earlier, or gave no usable answer, as the reason says.
 
 **The calls:**
 - A pull saves nothing, and nor does canceling its batch. A pull only fails if the book can't be loaded, or if the checkpoint moved during the download.
 - A commit saves the batch's book, with its checkpoint, in one call to the store, and returns the batch's report. If there's anything to save, it succeeds exactly when the store confirms it.
-- A sync's report has the checkpoint and the notices of a book that the store confirmed, or of the one that it loaded if there was nothing to apply. It only fails if its pull or its save does.
-- `edit_listing` and `drop_edit` change the edit of one field of one listing, and `dismiss` removes just the notices that it's given. The other edits and notices, the council's listings, their last changes and the checkpoint stay as they were. Unless the load fails, the listing is unknown, the edit is late or there are no notices to dismiss, each saves once, and succeeds exactly when the store confirms it.
+- The checkpoint and the notices in a sync's report are ones that were saved. A sync only fails if its pull or its save does.
+- `edit_listing` and `drop_edit` change the edit of one field of one listing, and `dismiss` removes just the notices that it's given. The other edits and notices, the council's listings, their last changes and the checkpoint stay as they were.
+- Each of those three saves once, and succeeds exactly when the store confirms it. It saves nothing if the load fails, the listing is unknown, the edit is late or there are no notices to dismiss.
 - `edit_listing` fails with `LateEdit` exactly when the edit is late in the book that it loaded. It then gives that listing and that last change, and hasn't tried to save.
-- No book has an edit that hides a newer change, if the book knows of it as that field's last change.
-- Apart from a send, nothing else in the package calls the store's `save`, and each save has the revision after the one that was loaded. A call that fails with `:busy` has either not tried to save, or was told `busy` by the store. A store that can't be read is never taken for an empty one.
+- No edit hides its field's last change if that change is newer, unless the book is too old to know of it (see Limits).
+- Only a commit, `edit_listing`, `drop_edit`, `dismiss` and `send` save the book. Each save has the revision after the one that was loaded, so that the store can tell if someone else saved first.
+- A call that fails with `:busy` has either not tried to save, or was told `busy` by the store.
+- A store that can't be read is never taken for an empty one.
 - A listing shows its edits, and the council's values in its other fields.
 - No number in a page or a saved book can make these calls overflow.
 
 **A send:**
 - `pending_edits()` has just the edits whose values differ from the council's.
-- Nothing else in the package calls the `Inbox`.
+- Only `send` calls the `Inbox`.
 - Each request has the checkpoint of the book that the send began with, and only values that its listing shows in that book. That listing has no open conflict or refusal there.
-- A request's changes are those given above. They'd leave the council with the listing as it's shown, apart from the address of a sold or withdrawn one.
+- A request's changes are those given under "Sending edits". They'd leave the council with the listing as it's shown, apart from the address of a sold or withdrawn one.
 - No listing gets two calls to the `Inbox`, and there's none after one that wasn't answered.
-- The report has each listing with pending edits once, and no other. Each has the changes that were sent, and the outcome that the table above gives for that book and the council's answer.
-- All that it saves is the book that it last loaded, with a notice added for each of its refusals that had none. So it changes no checkpoint, listing or edit, and loses no notice. With no refusal it saves nothing.
-- There's a `save_error` exactly when it has a refusal that isn't known to be saved. It only fails if its first load does.
+- The report has each listing with pending edits once, and no other. Each has the right outcome for that book and the council's answer, and the changes that were sent. That a listing reported as `:not_tried` got no request is only tested.
+- A send saves only its new refusals, on top of the book that it last loaded. So it changes no checkpoint, listing or edit, and loses no notice. With no refusal it saves nothing.
+- There's a `save_error` exactly when a refusal isn't known to be saved. A send only fails if its first load does.
 
 **`FolderStore`:**
-- It only writes the book after it has taken the lock and then found the revision before this one in the file, or no file for the first. It answers `saved` only after that write has succeeded, and `busy` only if it wrote no book.
-- It only answers `empty` if the file is missing, so a book that was lost looks like a new one. If a load finds a book in a file that a save wrote, it's the same book, and the folder has been synced.
+- Before it writes a book, it takes the lock, and then checks that the file has the previous revision. A missing file counts as revision 0.
+- It answers `saved` only after that write has succeeded, and `busy` only if it wrote no book.
+- It only answers `empty` if the file is missing, so a book that was lost looks like a new one.
+- If a load returns a book from a file that a save wrote, it's the book that was saved, and the folder has been flushed to disk.
 
 **Where the proofs stop.** Each is about one call, and takes the council's and the store's answers as they come. So they don't show that the council tells the truth, gives two pulls the same record or answers `stale` when it should, or that a store of your own keeps the promises in the `Store` port. They assume that your providers don't call the ports or this package themselves, that Stet's libraries are right, and that memory and time don't run out. Most say nothing about a call that panics, is canceled or never ends.
 
@@ -226,4 +234,5 @@ kill $!
 - That a notice is only added once, which is compared with a plain model, and that a send tries again to save when the store is busy. The order of the ids, of new notices, of pending edits and of a send's requests.
 - That a download ends, even if the feed keeps growing.
 - That a program that never sends needs no new grant. That takes over a minute, so run `sh slow/never_sends.sh` by hand.
-- Reading the feed and posting each request just once over HTTP, the wording of notices, errors, reports and reasons (including their control characters), the stand-ins and the demo.
+- All that `WebCouncil` does over HTTP: reading the feed, posting each request just once, and reading its answer.
+- The stand-ins, the demo, and the wording of notices, errors, reports and reasons, including their control characters.
