@@ -1,8 +1,5 @@
 # Notes
 
-## Open questions
-- Should a quiet record be reported when our newer edit is kept over it? The ticket says that a quiet record raises no conflict, but rule 4 says that I'm told, so that one conflict is still raised. Without it, another agency's sale or price could be hidden by our edit, and then overwritten by our next send, with nobody told. The cost is that our own record still conflicts if we sent a field and then gave it another value before the sync. A sent address does that too, for the price and the status, since it goes as a new listing. Could that conflict at least be dropped when the record only repeats the council's value for the field?
-
 ## Rules that must always hold
 1. The records that are applied run on from the saved checkpoint without a break.
 2. Nothing after a gap is applied until the gap is filled.
@@ -30,7 +27,8 @@
 - A newer edit is kept with no conflict if the change says the same thing.
 - A record is quiet if its listing, with our edits on top, shows the same address, price and status just after it as just before. Each record is judged by itself, in its turn, whoever it came from.
 - A newer edit is a conflict if the change is to another field of the listing and isn't quiet, and both take effect.
-- A quiet record raises no conflict, apart from rule 4's, with a newer edit of a field that it gives another value. It's applied like any other, and notices that are already saved stay.
+- A newer edit that's kept over a record giving its field another value is a conflict, even if the record is quiet, is ours, or only repeats the council's value.
+- A quiet record raises no other conflict. It's applied like any other, and notices that are already saved stay.
 - An edit is refused as late if its field's last change is dated after it and gave another value. A record that repeats a field's value is still its last change.
 - Only a listing that the council has listed can be edited.
 - A second edit of a field takes the place of the first, whatever their times, unless it's refused as late.
