@@ -82,6 +82,31 @@ test "a refusal outlasts a restart, reads as one line, and still holds its listi
   expect send_outcomes() == [:held]
 }
 
+test "sent values that we dropped are reported when they return after a restart" {
+  at = time.parse("2027-01-04T09:00:00Z") else panic("that's a time")
+  Council.publish("mill", :listed(Offer { address: "1 Mill Lane", price: 400_000 }), at)
+  Council.date = at + 65m
+  _ = sync()
+  with Store = new_store() {
+    councilfeed.edit_listing("mill", :address("1a Mill Lane"), at + 1h)
+    councilfeed.edit_listing("mill", :price(42_000), at + 1h)
+    expect send_outcomes() == [:accepted(2)]
+    councilfeed.drop_edit("mill", :address)
+    councilfeed.drop_edit("mill", :price)
+  }
+
+  Disk.restart(each(0..9))
+  notices = sync().notices
+  expect notices.map(notice => "{notice}") == [
+    "record 2 gave mill the address 1a Mill Lane, which we had taken back",
+    "record 2 gave mill the price 42000.00, which we had taken back",
+  ]
+
+  expect load().notices == notices
+  with Store = new_store() { councilfeed.dismiss(notices) }
+  expect sync().notices.is_empty()
+}
+
 test "a book that was saved without last changes loses nothing, and learns each as it comes" {
   edits = `[{"value":{"price":420.00},"at":"1970-01-01T00:03:00Z"}]`
   record = `{"sequence":2,"listing_id":"barn","at":"1970-01-01T00:01:00Z","change":"withdrawn"}`
