@@ -75,6 +75,7 @@ data Model {
   checkpoint: Int = 0,
   council: Map<(House, Field), Value> = Map(),
   edits: Map<(House, Field), (Value, Minute)> = Map(),
+  taken_back: Map<(House, Field), List<Value>> = Map(),
 
   // Each comes with the house that it holds, if any.
   notices: List<(Text, House?)> = [],
@@ -124,6 +125,13 @@ fn Model.pending_edits(self) -> List<(Text, Value)> {
   pending
 }
 
+// This is called just before the field's edit is dropped or replaced.
+fn Model.take_back(edit self, house: House, field: Field) {
+  if @pending(house, field) is some(mine) {
+    @taken_back.get_or_insert((house, field), []).push(mine)
+  }
+}
+
 fn Model.sync(edit self) {
   while @checkpoint < @feed.size and not @held_back.has(@checkpoint + 1) {
     (house, change, minute) = copy @feed[@checkpoint]
@@ -135,6 +143,16 @@ fn Model.sync(edit self) {
       for (mine, outcome) in conflicts {
         // Rule 4 in NOTES.md holds for a quiet record too.
         if not is_quiet or outcome == :edit_kept { @note(house, mine, outcome) }
+      }
+
+      for (field, value) in values_set_by(change) {
+        remembered = @taken_back.swap_remove((house, field)) else continue
+        if remembered.has(value)
+            and not earlier.has(value)
+            and @shown(house, field) == value
+            and not conflicts.any(((mine, _)) => mine.field() == field) {
+          @notices.push(("{@checkpoint} {value} returned", none))
+        }
       }
     } else {
       @notices.push(("{@checkpoint} unknown", none))
@@ -246,6 +264,7 @@ fn take_step(edit model: Model, step: Step) {
     }
     :revert(house, field) => if model.knows(house) {
       councilfeed.drop_edit(house.name, field)
+      model.take_back(house, field)
       _ = model.edits.swap_remove((house, field))
     }
     :hold_back(number) => {
@@ -315,6 +334,7 @@ fn type_in(edit model: Model, house: House, typed: Typed, minute: Minute) {
     expect councilfeed.load() == earlier
   } else {
     councilfeed.edit_listing(house.name, value, moment(minute))
+    model.take_back(house, field)
     model.edits[(house, field)] = (value, minute)
   }
 }
@@ -385,6 +405,33 @@ test "sends agree with the plain model too" (
 
   var model = Model {}
   for step in start + steps + [Step.send(2, last), :sync, :send(3, :nothing), :sync] {
+    take_step(edit model, step)
+    expect_same(model)
+  }
+}
+
+// What we may do to mill while the answer to a send is on its way.
+type SecondThought = type_in(Typed, Minute) | revert(Field)
+
+// Few of the runs above change an edit between its send and the next sync, so these all may.
+test "second thoughts about what was sent agree with the plain model too" (
+  rounds: List<(Typed, Minute, List<SecondThought>)>,
+) {
+  var steps: List<Step> = [:publish(:mill, :listed(1), 0), :sync]
+  for (typed, dated, thoughts) in rounds {
+    steps += [Step.type_in(:mill, typed, 1), :send(dated, :nothing)]
+    for thought in thoughts {
+      steps.push(match thought {
+        :type_in(correction, minute) => :type_in(:mill, correction, minute)
+        :revert(field) => :revert(:mill, field)
+      })
+    }
+
+    steps += [Step.sync, :dismiss]
+  }
+
+  var model = Model {}
+  for step in steps {
     take_step(edit model, step)
     expect_same(model)
   }
