@@ -14,6 +14,7 @@
 11. A send never changes the checkpoint, a listing or an edit.
 12. Nothing but a send ever sends, and a program that never sends needs no permission or connection for it.
 13. Saving a refusal loses nothing that was saved during the send.
+14. A value that we took back never returns with its field's next record without our being told, unless the book is too old to know of it.
 
 ## Other rules
 - Records are numbered from 1, and a new copy's checkpoint is 0.
@@ -32,6 +33,9 @@
 - An edit is refused as late if its field's last change is dated after it and gave another value. A record that repeats a field's value is still its last change.
 - Only a listing that the council has listed can be edited.
 - A second edit of a field takes the place of the first, whatever their times, unless it's refused as late.
+- A value is taken back when we drop or replace a pending edit that has it, sent or not. An edit that gives way to a record isn't taken back.
+- The book remembers all of a field's taken-back values until a record next gives that field a value, even the one that it had.
+- If that record changes what the field shows to one of them, there's a notice, unless it raises a conflict with an edit of that field. These come after the record's conflicts, in the order address, price, status.
 - Dismissing a conflict leaves the edit in place.
 - A pull stops once it has what the council had published at its first page. Records after a gap or a dispute aren't kept, and are asked for again.
 - Listing ids come in the order that the council first listed them.
@@ -41,7 +45,7 @@
 - An edit is pending if its value differs from the council's in the book. An edit that the council has accepted stays pending until a sync brings its record.
 - A send works from the book as it was at its start, and makes at most one request for each listing with pending edits. After one that's unconfirmed it makes no more, and a later listing that needed none is still reported as held or unsendable.
 - The council gives all three of its answers to a request with a 2xx status. Any other status leaves the listing unconfirmed.
-- A conflict or a refusal holds its listing until it's dismissed, whichever field it's about. A notice of a record for a listing that wasn't listed holds nothing.
+- A conflict or a refusal holds its listing until it's dismissed, whichever field it's about. A notice of a taken-back value, or of a record for a listing that wasn't listed, holds nothing.
 - The address of a sold or withdrawn listing isn't sent.
 - A send saves its refusals together, after its last request. One that's the same as an open notice isn't added again, and if there's no new one, nothing is saved.
 - A request that's both stale and for a listing that the stand-in refuses is answered as stale. The stand-in refuses a request with no changes.

@@ -35,7 +35,7 @@ fn main() {
 | `pull()` | Returns a batch that's applied but not saved. Look at its `book` and `report`, and then `commit()` or `cancel()` it. Doing neither doesn't compile. |
 | `load()` | Returns the saved book, which has `checkpoint`, `notices`, `listing_ids()`, `listing(id)`, `council_listing(id)`, `edits(id)` and `pending_edits()`. |
 | `edit_listing(id, :price(420_000), Clock.now())` | Saves a local edit of the `:address`, `:price` or `:status`, unless it's late. |
-| `drop_edit(id, :price)` | Goes back to the council's value. |
+| `drop_edit(id, :price)` | Goes back to the council's value. It doesn't undo a send. |
 | `send()` | Sends the pending edits to the council, and reports on each of their listings. |
 | `dismiss(notices)` | Clears notices, which otherwise stay in the book and in every report. Pass only those that someone has seen. |
 | `printable(text)` | Makes an id or an address safe to print, in the way that a notice does. |
@@ -59,6 +59,10 @@ fn main() {
 - A quiet record is applied like any other. It's in the report, moves the checkpoint, changes the council's version of the listing, and is the last change of the fields that it gives.
 - A record for a listing that was never listed is still reported, and notices that are already saved stay until they're dismissed.
 - `:edit_kept` is still reported. There the listing only shows the same because your edit hides the record's value, and your next send would overwrite it. That record may be your own, if you sent a field and then gave it another value before the sync. A new listing, which is how an address is sent, has all three fields.
+
+**You're told if a value that you took back returns.** A value is *taken back* when you drop or replace a pending edit that has it, whether or not it was sent. The book remembers all of a field's taken-back values until a record next gives that field a value. If that record changes what the field shows to one of them, whoever it came from, there's a `:returned_value` notice with the `record` and the `value`. It reads `record 2 gave mill the price 42000.00, which we had taken back`.
+- There's one for each such field, after the record's conflicts, in the order address, price, status. There's none for a field whose edit the record conflicts with.
+- It stays until it's dismissed, but doesn't hold the listing, so you can edit the field again and send that.
 
 **Ids and addresses** are saved, and given to your program, exactly as the council sent them. In the wording of a notice, an error or a send's report, a line feed in one, or in a refusal's reason, is shown as `\n`, and any other control character (U+0000 to U+001F, and U+007F to U+009F) by its number, as in `\u{1b}`. If you print one yourself, pass it through `printable`, as the demo's list does.
 
@@ -93,6 +97,7 @@ A send works from the book as it was when it began, and makes at most one reques
 **A send only fails** if the book can't be loaded at the start. It saves its refusals after its last request, on top of whatever was saved meanwhile, and tries for about 13 s while the store is busy. If they can't be saved, the report has a `save_error`, and the next send may ask for those listings again. With no refusal, it saves nothing.
 
 ## Limits
+- A book that was saved before taken-back values were kept still loads, but remembers none from that time. So one of those can return with no notice. While a book remembers a value, or has a notice of one, those earlier versions refuse to load it from a `FolderStore`.
 - Once a book has a refusal, versions from before `send` refuse to load it from a `FolderStore`, until that notice is dismissed.
 - A book that was saved before last changes were kept still loads, but doesn't know them. So no edit of a field is late until the council next gives that field a value, and a late edit that's already in the book stays. Once a book has a last change, those earlier versions refuse to load it from a `FolderStore`.
 - Separate pulls aren't compared. If two get different records under one number, the first pull that gets just one version applies it, and a version that comes later is ignored without a notice.
@@ -184,8 +189,9 @@ kill $!
 - Each record came from the council, and no page of that pull had a different record with its number.
 - Its listings are the saved ones, changed by those records in order and by nothing else. No other listing appears, goes or changes. A record for a listing that was never listed changes none, and is reported.
 - Each field's last change is the last of those records that gave it a value, or else the one that was saved.
-- It adds no edits. It removes one exactly when a newer record gives that field another value, and saves a conflict about it. But there's no conflict if the council already had the edit's value. So if you send a change and edit it back before the next sync, and the council dates the change after that edit, your edit is removed and you aren't told.
-- It keeps all the earlier notices, and adds just the conflicts in the table under "A conflict", and the notices of records for unlisted ids.
+- It adds no edits. It removes one exactly when a newer record gives that field another value, and saves a conflict about it. But there's no conflict if the council already had the edit's value.
+- It forgets a field's taken-back values exactly when a record gives that field a value. If that record makes the listing show one of them, there's a notice of it, or a conflict with that field's edit.
+- It keeps all the earlier notices, and adds just the conflicts in the table under "A conflict", the notices of taken-back values that returned, and those of records for unlisted ids.
 - The only conflict that a quiet record can raise is `:edit_kept`. A record whose values the listing already shows raises none.
 - If an edit hides one of a record's values when that record is applied, there's a conflict.
 - If it has no records, as when they're all repeats or beyond a gap, its book is the saved one, and nothing is saved.
@@ -196,6 +202,7 @@ kill $!
 - A commit saves the batch's book, with its checkpoint, in one call to the store, and returns the batch's report. If there's anything to save, it succeeds exactly when the store confirms it.
 - The checkpoint and the notices in a sync's report are ones that were saved. A sync only fails if its pull or its save does.
 - `edit_listing` and `drop_edit` change the edit of one field of one listing, and `dismiss` removes just the notices that it's given. The other edits and notices, the council's listings, their last changes and the checkpoint stay as they were.
+- If the edit that's dropped or replaced was pending, the book remembers its value. Those three calls remember no other value, and forget none.
 - Each of those three saves once, and succeeds exactly when the store confirms it. It saves nothing if the load fails, the listing is unknown, the edit is late or there are no notices to dismiss.
 - `edit_listing` fails with `LateEdit` exactly when the edit is late in the book that it loaded. It then gives that listing and that last change, and hasn't tried to save.
 - No edit hides its field's last change if that change is newer, unless the book is too old to know of it (see Limits).
@@ -229,7 +236,7 @@ kill $!
 ## What's only tested
 - That a save is all or nothing and outlasts a power cut, that the lock is held until the write ends, and that tasks and processes don't overwrite each other. Both stores here are simulated with faults and races.
 - That `FolderStore` reads a book's revision from its file correctly, accepts a good save or load, and refuses a damaged file.
-- That a book from before last changes were kept still loads, with all that it had.
+- That a book from before last changes or taken-back values were kept still loads, with all that it had.
 - That no change is published twice, and no unseen record is overwritten, which takes the council's rules as well as ours. Sends to the stand-in are simulated with lost answers, crashes and races.
 - That a notice is only added once, which is compared with a plain model, and that a send tries again to save when the store is busy. The order of the ids, of new notices, of pending edits and of a send's requests.
 - That a download ends, even if the feed keeps growing.

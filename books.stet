@@ -5,8 +5,8 @@ part proofs/books
 
 import json { Json }
 import ./listings {
-  Conflict, Edit, Entry, Field, LastChange, Listing, changed, is_overruled_by, last_change_after,
-  new_value,
+  Conflict, Edit, Entry, Field, Findings, LastChange, Listing, ReturnedValue, Value, changed,
+  is_overruled_by, last_change_after, new_value,
 }
 import ./records { Change, Checkpoint, Record, is_undisputed, runs_on, unbroken_run }
 import ./wording { printable }
@@ -16,6 +16,7 @@ pub type Notice =
   | conflict(Conflict)
   | unknown_listing(Record)  // The record changes a listing that the council never listed.
   | refusal(Refusal)
+  | returned_value(ReturnedValue)
 
 // The council wouldn't publish these changes of ours.
 pub data Refusal { listing_id: Text, changes: List<Change>, reason: Text }
@@ -28,6 +29,7 @@ Notice is Shown {
       :conflict(conflict) => conflict.text()
       :unknown_listing(record) => "record {record.sequence} ({record.change}) is for {printable(record.listing_id)}, which isn't listed"
       :refusal(refusal) => "the council refused our changes to {printable(refusal.listing_id)}: {printable(refusal.reason)}"
+      :returned_value(returned) => returned.text()
     }
   }
 }
@@ -48,7 +50,7 @@ fn Notice.held_id(self) -> Text? {
   match self {
     :conflict(conflict) => conflict.record.listing_id
     :refusal(refusal) => refusal.listing_id
-    :unknown_listing(_) => none
+    :unknown_listing(_) | :returned_value(_) => none
   }
 }
 
@@ -227,6 +229,7 @@ internal spec fn Book.follows_edit(
 ) -> Bool {
   identical(self, Book { ..earlier, revision: @revision, entries: @entries })
     and @has_exact_last_changes(earlier, [])
+    and @remembers_edit_of(earlier, edited_id, field)
     and every listing_id: Text {
       @council_listing(listing_id) == earlier.council_listing(listing_id) and every local: Edit {
         @has_edit(listing_id, local)
@@ -237,6 +240,21 @@ internal spec fn Book.follows_edit(
           }
       }
     }
+}
+
+// Whether the taken-back values are those of `earlier`, and that of its pending edit of this field.
+spec fn Book.remembers_edit_of(self, earlier: Book, edited_id: Str, field: Field) -> Bool {
+  every listing_id: Text {
+    every value: Value {
+      @has_taken_back(listing_id, value)
+        == (earlier.has_taken_back(listing_id, value)
+          or (listing_id == edited_id
+            and value.field() == field
+            and any local in earlier.edits(listing_id) {
+              local.value == value and earlier.is_pending(listing_id, local)
+            }))
+    }
+  }
 }
 
 internal fn Book.dismiss(edit self, notices: [Notice]) {
@@ -301,6 +319,7 @@ internal fn Book.apply(edit self, received: [Record]) -> List<Record> {
   claim @respects_edits(old self, result)
   claim @has_exact_listings(old self, result)
   claim @has_exact_last_changes(old self, result)
+  claim @has_exact_taken_back(old self, result)
   claim @has_exact_notices(old self, result)
   claim @loses_no_edit_silently(old self, result)
 
@@ -317,6 +336,7 @@ internal fn Book.apply(edit self, received: [Record]) -> List<Record> {
     invariant @respects_edits(start, run[..at])
     invariant @has_exact_listings(start, run[..at])
     invariant @has_exact_last_changes(start, run[..at])
+    invariant @has_exact_taken_back(start, run[..at])
     invariant @has_exact_notices(start, run[..at])
 
     @apply_next(record)
@@ -332,6 +352,7 @@ internal spec fn Book.follows_records(self, earlier: Book, records: [Record]) ->
     and @checkpoint == earlier.checkpoint + records.size
     and @has_exact_listings(earlier, records)
     and @has_exact_last_changes(earlier, records)
+    and @has_exact_taken_back(earlier, records)
     and @has_exact_notices(earlier, records)
     and @shows_all(earlier, records)
     and @respects_edits(earlier, records)
@@ -386,6 +407,21 @@ spec fn Book.last_change_after(
   }
 }
 
+// Whether the taken-back values are those in `earlier` whose fields `records` give no value.
+spec fn Book.has_exact_taken_back(self, earlier: Book, records: [Record]) -> Bool {
+  every listing_id: Text {
+    every value: Value {
+      @has_taken_back(listing_id, value) == earlier.has_taken_back_after(listing_id, value, records)
+    }
+  }
+}
+
+spec fn Book.has_taken_back_after(self, listing_id: Str, value: Value, records: [Record]) -> Bool {
+  @has_taken_back(listing_id, value) and not any record in records {
+    record.listing_id == listing_id and new_value(record.change, value.field()) is not none
+  }
+}
+
 // Whether this book has all the notices in `earlier`, followed by just those that `records` raise.
 spec fn Book.has_exact_notices(self, earlier: Book, records: [Record]) -> Bool {
   earlier.notices.is_prefix_of(@notices) and every notice: Notice {
@@ -405,7 +441,23 @@ spec fn Book.raises(self, notice: Notice, record: Record, ahead: [Record]) -> Bo
       and council is some(listing)
       and conflict.is_due(listing, @is_quiet(record, ahead))
     :refusal(_) => false
+    :returned_value(returned) =>
+      returned.record == record and @is_returned(returned.value, record, ahead)
   }
+}
+
+// This is `Entry.is_returned` for the record's listing, once the records `ahead` have been applied.
+spec fn Book.is_returned(self, value: Value, record: Record, ahead: [Record]) -> Bool {
+  listing_id = record.listing_id
+  council = @council_listing_after(listing_id, ahead) else return false
+  @has_taken_back_after(listing_id, value, ahead)
+    and new_value(record.change, value.field()) == value
+    and not council.has(value)
+    and every local: Edit {
+      if @has_edit_after(listing_id, local, ahead) and local.value.field() == value.field() {
+        council.has(local.value) and is_overruled_by(local, record)
+      }
+    }
 }
 
 // This is `Entry.is_quiet` for the record's listing, once the records `ahead` have been applied.
@@ -489,6 +541,10 @@ spec fn is_listed(listing_id: Str, earlier: Book, records: [Record]) -> Bool {
 
 spec fn Book.has_edit(self, listing_id: Str, local: Edit) -> Bool { @edits(listing_id).has(local) }
 
+spec fn Book.has_taken_back(self, listing_id: Str, value: Value) -> Bool {
+  @entries.get(listing_id) is some(entry) and entry.taken_back.has(value)
+}
+
 spec fn Book.reports(self, record: Record, local: Edit) -> Bool {
   any notice in @notices {
     notice is :conflict(conflict) and conflict.record == record and conflict.local == local
@@ -500,6 +556,7 @@ fn Book.apply_next(edit self, record: Record) {
   claim @respects_edits(old self, [record])
   claim @has_exact_listings(old self, [record])
   claim @has_exact_last_changes(old self, [record])
+  claim @has_exact_taken_back(old self, [record])
   claim @has_exact_notices(old self, [record])
   claim every notice in old @notices { @notices.has(notice) }
   claim every listing_id, entry in @entries {
@@ -508,8 +565,28 @@ fn Book.apply_next(edit self, record: Record) {
 
   if edit @entries.get(record.listing_id) is some(entry) {
     prove entry.is_quiet(record) == (old self).is_quiet(record, [record][..0])
-    conflicts = entry.apply(record)
+    prove every value: Value {
+      entry.is_returned(value, record) == (old self).is_returned(value, record, [record][..0])
+    }
+
+    Findings { conflicts, returned_values } = entry.apply(record)
     @notices.append(conflicts.map(conflict => Notice.conflict(conflict)))
+    @notices.append(returned_values.map(value => Notice.returned_value(ReturnedValue {
+      record,
+      value,
+    })))
+
+    spec added = @notices[(old @notices).size..]
+    prove every conflict in conflicts { added.has(:conflict(conflict)) }
+    prove every value in returned_values {
+      added.has(:returned_value(ReturnedValue { record, value }))
+    }
+
+    prove every notice: Notice {
+      if (old self).raises(notice, record, [record][..0]) { added.has(notice) }
+    } by {
+      cases notice
+    }
   } else if Entry.listed_by(record) is some(entry) {
     @entries[record.listing_id] = entry
   } else {

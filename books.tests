@@ -1,4 +1,3 @@
-import ./listings { Value }
 import ./records { Change, Offer, Sequence }
 
 fn minute(n: u8) -> Moment { Moment.epoch() + 1m * Int(n) }

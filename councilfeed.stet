@@ -31,6 +31,7 @@ pub type Edit = listings.Edit
 pub type LastChange = listings.LastChange
 pub type Conflict = listings.Conflict
 pub type Outcome = listings.Outcome
+pub type ReturnedValue = listings.ReturnedValue
 pub type Book = books.Book
 pub type Notice = books.Notice
 pub type Refusal = books.Refusal

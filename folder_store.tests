@@ -163,6 +163,11 @@ test "conflicts that were saved over quiet records stay until they're dismissed"
   expect sync().notices.is_empty()
 }
 
+test "a book that remembers no value is saved as it was before values were remembered" {
+  Fs.files["agency/book.json"] = copy book_with_quiet_conflicts.bytes
+  expect json.encode(load()) == book_with_quiet_conflicts
+}
+
 test "a damaged file is neither read as empty nor overwritten" {
   publish_house("mill")
   damaged = each("", `{"revision": 1, "checkpoint": 1`, `{"revision": 1}`)

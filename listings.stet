@@ -1,5 +1,7 @@
 // One listing: the council's version of it, the agency's edits, and what happens when they meet.
 
+part proofs/listings
+
 import json { Json }
 import ./records { Change, Offer, Price, Record, Sequence }
 import ./wording { printable }
@@ -24,6 +26,9 @@ pub type Outcome =
 
 pub data Conflict { record: Record, local: Edit, outcome: Outcome }
 
+// The record made its listing show this value, which the agency had taken back.
+pub data ReturnedValue { record: Record, value: Value }
+
 // The number and the time of the last applied record that gave a field a value, and that value.
 pub data LastChange { sequence: Sequence, at: Moment, value: Value }
 
@@ -38,6 +43,10 @@ data Stamps { listed: Stamp? = none, price: Stamp? = none, status: Stamp? = none
 pub type Entry {
   pub readonly council: Listing,
   pub readonly edits: List<Edit>,
+
+  // The values of the pending edits that were dropped or replaced since their fields' last changes.
+  // A send leaves no trace in the book, so any of them may be on its way back from the council.
+  pub readonly taken_back: List<Value> = [],
 
   // A book from an earlier version has none.
   stamps: Stamps = Stamps {},
@@ -58,7 +67,7 @@ pub type Entry {
     }
   }
 
-pub Entry is Json
+pub Entry is Json { omits_defaults = true }
 
 Status is Json
 
@@ -95,6 +104,14 @@ Conflict is Shown {
     }
 
     "conflict on {printable(@record.listing_id)}: our {@local.value} {verdict} record {@record.sequence} ({@record.change})"
+  }
+}
+
+ReturnedValue is Json
+
+ReturnedValue is Shown {
+  fn text(self) -> Text {
+    "record {@record.sequence} gave {printable(@record.listing_id)} the {@value}, which we had taken back"
   }
 }
 
@@ -278,6 +295,10 @@ pub fn Entry.listing(self) -> Listing {
   listing
 }
 
+fn Entry.edit_of(self, field: Field) -> read Edit? {
+  @edits.first_where(local => local.value.field() == field)
+}
+
 // Returns the edits whose values differ from the council's, in the order address, price, status.
 pub fn Entry.pending_edits(self) -> List<Edit> {
   claim every local: Edit {
@@ -286,7 +307,7 @@ pub fn Entry.pending_edits(self) -> List<Edit> {
 
   var pending = List<Edit>()
   for field in Field.all {
-    local = @edits.first_where(local => local.value.field() == field) else continue
+    local = @edit_of(field) else continue
     if not @council.has(local.value) { pending.push(local) }
   }
 
@@ -309,6 +330,8 @@ pub fn Entry.add_edit(edit self, local: Edit) {
         or ((old @edits).has(other) and other.value.field() != local.value.field()))
   }
 
+  claim @remembers_edit_of(old self, local.value.field())
+
   @drop_edit(local.value.field())
   @edits.push(local)
 }
@@ -319,7 +342,24 @@ pub fn Entry.drop_edit(edit self, field: Field) {
     @edits.has(local) == ((old @edits).has(local) and local.value.field() != field)
   }
 
+  claim @remembers_edit_of(old self, field)
+
+  if @edit_of(field) is some(dropped) and not @council.has(dropped.value) {
+    @taken_back.push_unique(dropped.value)
+  }
+
   @edits.retain(local => local.value.field() != field)
+}
+
+// Whether the taken-back values are those of `earlier`, and that of its pending edit of this field.
+spec fn Entry.remembers_edit_of(self, earlier: Entry, field: Field) -> Bool {
+  every value: Value {
+    @taken_back.has(value)
+      == (earlier.taken_back.has(value)
+        or (value.field() == field
+          and not earlier.council.has(value)
+          and any local in earlier.edits { local.value == value }))
+  }
 }
 
 // Whether the record overrules no edit, and only has new values for fields that edits cover.
@@ -332,8 +372,24 @@ pub spec fn Entry.is_quiet(self, record: Record) -> Bool {
   }
 }
 
-// Applies a record to the council's version, and returns its conflicts with the edits.
-pub fn Entry.apply(edit self, record: Record) -> List<Conflict> {
+// Whether the record makes the listing show this taken-back value, with no conflict over its field.
+// So the council had the value of any edit of that field, and the record overrules that edit.
+pub spec fn Entry.is_returned(self, value: Value, record: Record) -> Bool {
+  @taken_back.has(value)
+    and new_value(record.change, value.field()) == value
+    and not @council.has(value)
+    and every local in @edits {
+      if local.value.field() == value.field() {
+        @council.has(local.value) and is_overruled_by(local, record)
+      }
+    }
+}
+
+// What a person has to be told about a record.
+pub data Findings { conflicts: List<Conflict>, returned_values: List<Value> }
+
+// Applies a record to the council's version.
+pub fn Entry.apply(edit self, record: Record) -> Findings {
   claim changed(old @council, record.change) == @council
   claim every field: Field {
     @council.get(field) == (new_value(record.change, field) else (old @council).get(field))
@@ -350,7 +406,7 @@ pub fn Entry.apply(edit self, record: Record) -> List<Conflict> {
   spec is_quiet = (old self).is_quiet(record)
   claim is_quiet == (@listing() == old @listing())
   claim every conflict: Conflict {
-    result.has(conflict)
+    result.conflicts.has(conflict)
       == (conflict.record == record
         and (old @edits).has(conflict.local)
         and conflict.is_due(old @council, is_quiet))
@@ -363,7 +419,9 @@ pub fn Entry.apply(edit self, record: Record) -> List<Conflict> {
       @edits.has(local)
         and (new_value(record.change, local.value.field()) == local.value
           or (is_quiet and new_value(record.change, local.value.field()) is none)
-          or result.any(conflict => conflict.record == record and conflict.local == local))
+          or result.conflicts.any(
+            conflict => conflict.record == record and conflict.local == local
+          ))
     }
   }
 
@@ -371,15 +429,34 @@ pub fn Entry.apply(edit self, record: Record) -> List<Conflict> {
   claim every local in old @edits {
     @edits.has(local)
       or (old @council).has(local.value)
-      or result.has(Conflict { record, local, outcome: :edit_replaced })
+      or result.conflicts.has(Conflict { record, local, outcome: :edit_replaced })
   }
 
   // A record that only gives values that the listing already shows, as ours do when they come back,
   // troubles nobody.
-  claim if (old @listing()).shows(record.change) { result.is_empty() }
+  claim if (old @listing()).shows(record.change) {
+    result.conflicts.is_empty() and result.returned_values.is_empty()
+  }
 
   // An edit never hides one of the record's values without a report.
-  claim @listing().shows(record.change) or not result.is_empty()
+  claim @listing().shows(record.change) or not result.conflicts.is_empty()
+
+  claim every value: Value {
+    result.returned_values.has(value) == (old self).is_returned(value, record)
+  }
+
+  claim every value: Value {
+    @taken_back.has(value)
+      == ((old @taken_back).has(value) and new_value(record.change, value.field()) is none)
+  }
+
+  // Whatever the times and the edits are, a value that was taken back never reappears unreported.
+  claim every value in old @taken_back {
+    if @listing().has(value) and not (old @listing()).has(value) {
+      result.returned_values.has(value)
+        or result.conflicts.any(conflict => conflict.local.value.field() == value.field())
+    }
+  }
 
   shown = @listing()
   var conflicts = List<Conflict>()
@@ -410,7 +487,41 @@ pub fn Entry.apply(edit self, record: Record) -> List<Conflict> {
   // A quiet record raises no conflict, except with an edit that hides it. Our next send would
   // overwrite that record, which may be someone else's sale, so a person has to be told.
   if @listing() == shown { conflicts.retain(conflict => conflict.outcome is :edit_kept) }
-  conflicts
+
+  prove if shown.shows(record.change) { is_quiet }
+  prove if shown.shows(record.change) {
+    every _ in conflicts { false }
+  }
+
+  prove every value: Value {
+    if new_value(record.change, value.field()) == value {
+      (old self).is_returned(value, record)
+        == (@taken_back.has(value)
+          and not shown.has(value)
+          and not conflicts.any(conflict => conflict.local.value.field() == value.field()))
+    }
+  } by {
+    returns_unless_conflict(old self, record, shown, conflicts, value)
+  }
+
+  // An edit that hides one of the record's values is a conflict, so the others are now shown.
+  returned_values = values_given_by(record.change).filter(
+    value => @taken_back.has(value)
+      and not shown.has(value)
+      and not conflicts.any(conflict => conflict.local.value.field() == value.field())
+  )
+
+  @taken_back.retain(value => new_value(record.change, value.field()) is none)
+  Findings { conflicts, returned_values }
+}
+
+// Returns them in the order address, price, status.
+fn values_given_by(change: Change) -> List<Value> {
+  claim every value: Value {
+    result.has(value) == (new_value(change, value.field()) == value)
+  }
+
+  Field.all.filter_map(field => new_value(change, field))
 }
 
 // A tie goes to the edit.

@@ -15,7 +15,7 @@ fn edited_cottage() -> Entry {
 
 fn Entry.receive(edit self, change: Change, at: u8) -> List<Outcome> {
   record = Record { sequence: 2, listing_id: "a", at: minute(at), change }
-  @apply(record).map(conflict => conflict.outcome)
+  @apply(record).conflicts.map(conflict => conflict.outcome)
 }
 
 fn listing_after(change: Change) -> Listing {

@@ -112,6 +112,7 @@ fn noticed_records() -> List<Int> {
   councilfeed.load().notices.map(notice => match notice {
     :conflict(conflict) => Int(conflict.record.sequence)
     :unknown_listing(record) => Int(record.sequence)
+    :returned_value(returned) => Int(returned.record.sequence)
     :refusal(_) => panic("nothing was sent")
   })
 }
@@ -228,6 +229,25 @@ test "a send that races another agency's sale never puts the house back on the m
   _ = councilfeed.send()
   _ = councilfeed.sync()
   expect councilfeed.load().council_listing("1")?.status == :sold(90)
+}
+
+test "a price that's dropped beside a send and a sync is reported just if it returns" {
+  edit_before_sending()
+  start = Store.save.calls.size
+  simulate(only: [], () => tasks.each_index(3, task => {
+    match task {
+      0 => councilfeed.drop_edit("1", :price)
+      1 => _ = councilfeed.send()
+      else => _ = councilfeed.sync()
+    } catch councilfeed.StoreError(:busy) {}
+  }))
+
+  was_taken_back = Store.save.calls[start..].any(
+    call => call.result is :saved and call.args.book.listing("1")?.price == 100
+  )
+  _ = councilfeed.sync()
+  has_returned = was_taken_back and councilfeed.load().listing("1")?.price == 150
+  expect noticed_records() == if has_returned { [6] } else { [] }
 }
 
 test "whatever fails, a refusal is saved at most once, and is there if the report says so" {

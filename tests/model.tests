@@ -344,6 +344,7 @@ fn summary(notice: Notice) -> Text {
     :conflict(conflict) => "{conflict.record.sequence} {conflict.local.value} {conflict.outcome}"
     :unknown_listing(record) => "{record.sequence} unknown"
     :refusal(refusal) => "{refusal.listing_id} refused {refusal.changes}"
+    :returned_value(returned) => "{returned.record.sequence} {returned.value} returned"
   }
 }
 

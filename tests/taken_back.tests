@@ -51,6 +51,15 @@ test "a sent price that we edited back is reported when it returns, and holds no
   expect sync_notices() == [mistake_notice]
 }
 
+test "a program can read the record and the value" {
+  send_mistake()
+  drop_edit("mill", :price)
+  report = sync()
+  expect report.notices is [:returned_value(returned)]
+    and [returned.record] == report.applied
+    and returned.value == :price(42_000)
+}
+
 test "each of a field's taken-back values is remembered" {
   send_mistake()
   type_in(:price(41_000), "10:01")

@@ -2,7 +2,7 @@
 
 import councilfeed {
   Change, Conflict, Edit, LastChange, LateEdit, ListingReport, Notice, Offer, Outcome, PendingEdit,
-  Record, Refusal, UnknownListing,
+  Record, Refusal, ReturnedValue, UnknownListing,
 }
 
 fn has_control(text: Str) -> Bool {
@@ -29,6 +29,7 @@ fn wordings(text: Str) -> List<Text> {
   Outcome.all.map(outcome => Notice.conflict(Conflict { record, local, outcome }).text()) + [
     Notice.unknown_listing(record).text(),
     Notice.refusal(Refusal { listing_id: text, changes: [change], reason: text }).text(),
+    Notice.returned_value(ReturnedValue { record, value: :address(text) }).text(),
     UnknownListing { listing_id: text }.text(),
     LateEdit { listing_id: text, last_change }.text(),
     PendingEdit { listing_id: text, local }.text(),

@@ -1,0 +1,39 @@
+part of listings
+
+// `is_returned` says the same as the rule does, in terms of what's shown and of the conflicts.
+proof fn returns_unless_conflict(
+  entry: Entry,
+  record: Record,
+  shown: Listing,
+  conflicts: [Conflict],
+  value: Value,
+) {
+  require shown == entry.listing()
+  require every conflict: Conflict {
+    conflicts.has(conflict)
+      == (conflict.record == record
+        and entry.edits.has(conflict.local)
+        and conflict.is_due(entry.council, entry.is_quiet(record)))
+  }
+
+  claim if new_value(record.change, value.field()) == value {
+    entry.is_returned(value, record)
+      == (entry.taken_back.has(value)
+        and not shown.has(value)
+        and not conflicts.any(conflict => conflict.local.value.field() == value.field()))
+  }
+
+  if new_value(record.change, value.field()) == value
+      and entry.edit_of(value.field()) is some(local) {
+    prove shown.has(value) == (local.value == value)
+    prove if local.value != value and record.at <= local.at {
+      conflicts.has(Conflict { record, local, outcome: :edit_kept })
+    }
+
+    prove if is_overruled_by(local, record) and not entry.council.has(local.value) {
+      conflicts.has(Conflict { record, local, outcome: :edit_replaced })
+    }
+  } else if new_value(record.change, value.field()) == value {
+    prove shown.get(value.field()) == entry.council.get(value.field())
+  }
+}
