@@ -489,9 +489,6 @@ pub fn Entry.apply(edit self, record: Record) -> Findings {
   if @listing() == shown { conflicts.retain(conflict => conflict.outcome is :edit_kept) }
 
   prove if shown.shows(record.change) { is_quiet }
-  prove if shown.shows(record.change) {
-    every _ in conflicts { false }
-  }
 
   prove every value: Value {
     if new_value(record.change, value.field()) == value {

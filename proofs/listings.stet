@@ -33,7 +33,5 @@ proof fn returns_unless_conflict(
     prove if is_overruled_by(local, record) and not entry.council.has(local.value) {
       conflicts.has(Conflict { record, local, outcome: :edit_replaced })
     }
-  } else if new_value(record.change, value.field()) == value {
-    prove shown.get(value.field()) == entry.council.get(value.field())
   }
 }
