@@ -1,0 +1,118 @@
+#!/usr/bin/env python3
+"""Builds README.md's examples as they're written, and runs them against a council on loopback."""
+import http.server
+import json
+import pathlib
+import re
+import subprocess
+import tempfile
+import threading
+import urllib.parse
+
+# The examples can't edit a listing, so this does.
+WITHDRAW = """\
+import council/councilfeed { Store }
+import council/councilfeed/folder_store { FolderStore }
+import grants
+import time
+
+fn main() {
+  at = time.parse("2027-01-04T10:00:00Z") else panic("that's a time")
+  with Store = FolderStore { folder: grants.writable("listings") } {
+    councilfeed.edit_listing("mill", :status(:withdrawn), at)
+  }
+}
+"""
+
+records = []
+requests = []
+
+
+def publish(change, clock):
+    at = f"2027-01-04T{clock}:00Z"
+    records.append({"sequence": len(records) + 1, "listing_id": "mill", "at": at, "change": change})
+
+
+class Council(http.server.BaseHTTPRequestHandler):
+    def do_GET(self):
+        after = int(urllib.parse.parse_qs(urllib.parse.urlparse(self.path).query)["after"][0])
+        self.reply({"latest": len(records), "records": records[after:]})
+
+    def do_POST(self):
+        requests.append(json.loads(self.rfile.read(int(self.headers["content-length"]))))
+        self.reply({"accepted": len(records) + 1})
+
+    def reply(self, value):
+        body = json.dumps(value).encode()
+        self.send_response(200)
+        self.send_header("content-length", str(len(body)))
+        self.end_headers()
+        self.wfile.write(body)
+
+    def log_message(self, *_):
+        pass
+
+
+server = http.server.HTTPServer(("127.0.0.1", 0), Council)
+threading.Thread(target=server.serve_forever, daemon=True).start()
+
+# A program has to be inside the package's folder to import it without `stet add`.
+pathlib.Path("tmp").mkdir(exist_ok=True)
+scratch = tempfile.TemporaryDirectory(dir="tmp", prefix="readme_")
+work = pathlib.Path(scratch.name).resolve()
+
+
+def build(name, source):
+    source = source.replace("import council/", "import ")
+    source = source.replace("https://feed.council.example", f"http://127.0.0.1:{server.server_port}")
+    (work / f"{name}.stet").write_text(source)
+    subprocess.run(["stet", "build", work / f"{name}.stet", "--dev", "-o", work / name], check=True)
+    return work / name
+
+
+def with_sending(example):
+    """Adds the sending example to the end of this one's main, as README.md says to."""
+    [sending] = [block for block in examples if "councilfeed.send()" in block]
+    indented = re.sub(r"(?m)^(?=.)", "  ", sending)
+    return example.replace("Council, Store", "Council, Inbox, Store").removesuffix("}\n") + indented + "}\n"
+
+
+examples = re.findall(r"(?s)```stet\n(.*?)```", pathlib.Path("README.md").read_text())
+sync = build("sync", examples[0])
+sync_and_send = build("sync_and_send", with_sending(examples[0]))
+withdraw = build("withdraw", WITHDRAW)
+
+
+def run(program, agency):
+    done = subprocess.run(program, cwd=agency, input="", stdout=subprocess.PIPE, text=True, check=True)
+    return done.stdout.splitlines()
+
+
+def agency_that_withdrew_mill():
+    records.clear()
+    requests.clear()
+    publish({"listed": {"address": "1 Mill Lane", "price": 400000}}, "09:00")
+    agency = pathlib.Path(tempfile.mkdtemp(dir=work))
+    run(sync, agency)
+    run(withdraw, agency)
+    return agency
+
+
+def expect(found, expected):
+    assert found == expected, f"expected {expected}, but got {found}"
+
+
+def test_a_sold_house_is_held():
+    agency = agency_that_withdrew_mill()
+    publish({"sold": 390000}, "09:30")
+    for _ in range(2):
+        expect(run(sync_and_send, agency), [
+            "at record 2: caught up",
+            "please check: conflict on mill: our status withdrawn was kept over record 2 (sold for 390000.00)",
+            "mill: held until its notices are dismissed",
+        ])
+    expect(requests, [])
+
+
+with scratch:
+    test_a_sold_house_is_held()
