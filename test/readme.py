@@ -28,9 +28,9 @@ records = []
 requests = []
 
 
-def publish(change, clock):
-    at = f"2027-01-04T{clock}:00Z"
-    records.append({"sequence": len(records) + 1, "listing_id": "mill", "at": at, "change": change})
+def publish(change, clock, listing_id="mill"):
+    number, at = len(records) + 1, f"2027-01-04T{clock}:00Z"
+    records.append({"sequence": number, "listing_id": listing_id, "at": at, "change": change})
 
 
 class Council(http.server.BaseHTTPRequestHandler):
@@ -78,7 +78,8 @@ def with_sending(example):
 
 
 examples = re.findall(r"(?s)```stet\n(.*?)```", pathlib.Path("README.md").read_text())
-sync = build("sync", examples[0])
+programs = {block: build(f"example_{n}", block) for n, block in enumerate(examples) if "fn main" in block}
+sync = programs[examples[0]]
 sync_and_send = build("sync_and_send", with_sending(examples[0]))
 withdraw = build("withdraw", WITHDRAW)
 
@@ -98,6 +99,10 @@ def agency_that_withdrew_mill():
     return agency
 
 
+def saved_notices(agency):
+    return json.loads((agency / "listings/book.json").read_text())["notices"]
+
+
 def expect(found, expected):
     assert found == expected, f"expected {expected}, but got {found}"
 
@@ -114,5 +119,23 @@ def test_a_sold_house_is_held():
     expect(requests, [])
 
 
+def test_no_example_clears_a_notice_by_itself():
+    for program in [*programs.values(), sync_and_send]:
+        for change, clock, listing_id in [
+            ({"sold": 390000}, "09:30", "mill"),      # Our edit is kept.
+            ({"sold": 390000}, "11:00", "mill"),      # It gives way.
+            ({"repriced": 380000}, "09:30", "mill"),  # Both apply.
+            ("withdrawn", "09:30", "barn"),           # That listing is unknown.
+        ]:
+            agency = agency_that_withdrew_mill()
+            publish(change, clock, listing_id)
+            run(sync, agency)
+            notices = saved_notices(agency)
+            expect(len(notices), 1)
+            run(program, agency)
+            expect(saved_notices(agency), notices)
+
+
 with scratch:
+    test_no_example_clears_a_notice_by_itself()
     test_a_sold_house_is_held()
