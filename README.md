@@ -24,10 +24,11 @@ fn main() {
     report = councilfeed.sync()
     Console.print("at record {report.checkpoint}: {report.stop}")
     for notice in report.notices { Console.print("please check: {notice}") }
-    councilfeed.dismiss(report.notices)
   }
 }
 ```
+
+That can run unattended. Its notices stay in the book until a person [dismisses them](#dismissing-notices).
 
 | Call | What it does |
 |-|-|
@@ -37,7 +38,7 @@ fn main() {
 | `edit_listing(id, :price(420_000), Clock.now())` | Saves a local edit of the `:address`, `:price` or `:status`, unless it's late. |
 | `drop_edit(id, :price)` | Goes back to the council's value. It doesn't undo a send. |
 | `send()` | Sends the pending edits to the council, and reports on each of their listings. |
-| `dismiss(notices)` | Clears notices, which otherwise stay in the book and in every report. Pass only those that someone has seen. |
+| `dismiss(notices)` | Clears notices, which otherwise stay in the book and in every report. Pass only those that a person has seen and settled. |
 | `printable(text)` | Makes an id or an address safe to print, in the way that a notice does. |
 
 **Stopping isn't a failure.** What came before is saved, and `report.stop` is `:caught_up`, `:gap(n)`, `:disputed(n)` (this pull got two different records with that number), `:council_behind(n)` (the feed ends before your checkpoint) or `:outage(why)`. Sync again later.
@@ -95,6 +96,29 @@ A send works from the book as it was when it began, and makes at most one reques
 | `:unsendable` | Only its address is pending, and it's sold or withdrawn. Sending that would put it back on the market. |
 
 **A send only fails** if the book can't be loaded at the start. It saves its refusals after its last request, on top of whatever was saved meanwhile, and tries for about 13 s while the store is busy. If they can't be saved, the report has a `save_error`, and the next send may ask for those listings again. With no refusal, it saves nothing.
+
+## Dismissing notices
+Leave this step to a person. Dismissing a conflict lifts the hold and leaves your edit in place, so the next send may overwrite the other agency's record, even a sale. To let that record stand, call `drop_edit` first.
+
+```stet
+import council/councilfeed { Notice, Store }
+import council/councilfeed/folder_store { FolderStore }
+import grants
+import io
+
+fn main() {
+  with Store = FolderStore { folder: grants.writable("listings") } {
+    var settled = List<Notice>()
+    for notice in councilfeed.load().notices {
+      // Unlike Console.print, this fails if the text can't be written, so nothing is cleared unseen.
+      io.write_stdout("{notice}\nDismiss it? [y/N] ")
+      if io.read_stdin_line(1024) is some(answer) and answer == "y" { settled.push(notice) }
+    }
+
+    councilfeed.dismiss(settled)
+  }
+}
+```
 
 ## Limits
 - A book that was saved before taken-back values were kept still loads, but remembers none from that time. So one of those can return with no notice. While a book remembers a value, or has a notice of one, those earlier versions refuse to load it from a `FolderStore`.
@@ -242,4 +266,5 @@ kill $!
 - That a download ends, even if the feed keeps growing.
 - That a program that never sends needs no new grant. That takes over a minute, so run `sh slow/never_sends.sh` by hand.
 - All that `WebCouncil` does over HTTP: reading the feed, posting each request just once, and reading its answer.
+- The programs in this file, and that none of them clears a notice unless a person says so.
 - The stand-ins, the demo, and the wording of notices, errors, reports and reasons, including their control characters.

@@ -80,12 +80,13 @@ def with_sending(example):
 examples = re.findall(r"(?s)```stet\n(.*?)```", pathlib.Path("README.md").read_text())
 programs = {block: build(f"example_{n}", block) for n, block in enumerate(examples) if "fn main" in block}
 sync = programs[examples[0]]
+[dismiss] = [program for block, program in programs.items() if "dismiss(" in block]
 sync_and_send = build("sync_and_send", with_sending(examples[0]))
 withdraw = build("withdraw", WITHDRAW)
 
 
-def run(program, agency):
-    done = subprocess.run(program, cwd=agency, input="", stdout=subprocess.PIPE, text=True, check=True)
+def run(program, agency, typed=""):
+    done = subprocess.run(program, cwd=agency, input=typed, stdout=subprocess.PIPE, text=True, check=True)
     return done.stdout.splitlines()
 
 
@@ -136,6 +137,29 @@ def test_no_example_clears_a_notice_by_itself():
             expect(saved_notices(agency), notices)
 
 
+def agency_with_two_notices():
+    agency = agency_that_withdrew_mill()
+    publish({"sold": 390000}, "09:30")
+    publish("withdrawn", "09:30", "barn")
+    run(sync, agency)
+    return agency
+
+
+def test_a_person_chooses_what_is_dismissed():
+    agency = agency_with_two_notices()
+    conflict, _ = saved_notices(agency)
+    expect(run(dismiss, agency, typed="\ny\n"), [
+        "conflict on mill: our status withdrawn was kept over record 2 (sold for 390000.00)",
+        "Dismiss it? [y/N] record 3 (withdrawn) is for barn, which isn't listed",
+        "Dismiss it? [y/N] ",
+    ])
+    expect(saved_notices(agency), [conflict])
+
+    run(dismiss, agency, typed="y\n")
+    expect(run(sync_and_send, agency), ["at record 3: caught up", "mill (withdrawn): accepted as 4"])
+
+
 with scratch:
     test_no_example_clears_a_notice_by_itself()
     test_a_sold_house_is_held()
+    test_a_person_chooses_what_is_dismissed()
