@@ -75,6 +75,27 @@ start_council
 expect 0 "conflict on mill: our price 430000.00 was kept over record 3 (repriced to 380000.00)" dismiss
 expect 0 "" dismiss
 
+# If dismiss can't write the conflict out, it stays, and still holds its listing.
+DATA="$work/unwritable"
+start_council --hold-back 3
+expect 3 "applied 2, checkpoint 2, waiting for record 3" sync
+expect 0 "" price mill 420000
+start_council
+kept="conflict on mill: our price 420000.00 was kept over record 3 (repriced to 380000.00)"
+expect 0 "applied 2, checkpoint 4, caught up
+$kept" sync
+for output in '> /dev/full' '>&-'; do
+  if eval '"$work/demo" dismiss' "$output" 2> /dev/null; then
+    echo "dismiss $output: expected a failure"
+    exit 1
+  fi
+  expect 0 "applied 0, checkpoint 4, caught up
+$kept" sync
+  expect 3 "mill: held until its notices are dismissed" send
+done
+expect 0 "$kept" dismiss
+expect 0 "applied 0, checkpoint 4, caught up" sync
+
 # The council's text can't break a line or reach the terminal, and its ids still work as they came.
 DATA="$work/odd"
 start_council --odd-text

@@ -159,7 +159,17 @@ def test_a_person_chooses_what_is_dismissed():
     expect(run(sync_and_send, agency), ["at record 3: caught up", "mill (withdrawn): accepted as 4"])
 
 
+def test_nothing_is_dismissed_if_it_cannot_be_written():
+    for output in ["> /dev/full", ">&-"]:
+        agency = agency_with_two_notices()
+        notices = saved_notices(agency)
+        command = ["sh", "-c", f'"$0" {output} 2> /dev/null', dismiss]
+        expect(subprocess.run(command, cwd=agency, input=b"y\ny\n").returncode, 1)
+        expect(saved_notices(agency), notices)
+
+
 with scratch:
     test_no_example_clears_a_notice_by_itself()
     test_a_sold_house_is_held()
     test_a_person_chooses_what_is_dismissed()
+    test_nothing_is_dismissed_if_it_cannot_be_written()
