@@ -4,6 +4,7 @@
 import cli
 import councilfeed { Council, Inbox, Notice, Price, Store, printable }
 import grants
+import io
 import settings
 import web
 import councilfeed/folder_store { FolderStore }
@@ -23,8 +24,15 @@ type Command =
 
 Agency is cli.Cli { command as "COMMAND" }
 
-// No notice is cleared unless this run has shown it.
-claim before councilfeed.dismiss(notices) { print_notices(notices) returned _ }
+// No notice is cleared unless this run has written it out. Console.print wouldn't do, since it
+// returns even if its text is lost.
+claim before councilfeed.dismiss(notices) {
+  every notice in notices {
+    any io.write_stdout(line) returned _ { line == line_of(notice).bytes }
+  }
+}
+
+fn line_of(notice: Notice) -> Text { "{notice}\n" }
 
 fn main() -> u8 {
   agency = cli.read<Agency>("agency") catch e { return cli.report(e) }
