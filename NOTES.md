@@ -15,6 +15,7 @@
 12. Nothing but a send ever sends, and a program that never sends needs no permission or connection for it.
 13. Saving a refusal loses nothing that was saved during the send.
 14. A value that we took back never returns with its field's next record without our being told, unless the book is too old to know of it.
+15. The demo never clears a notice that it couldn't write out.
 
 ## Other rules
 - Records are numbered from 1, and a new copy's checkpoint is 0.

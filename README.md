@@ -205,7 +205,7 @@ tmp/demo send               # mill is accepted as 5
 kill $!
 ```
 
-`send` exits with 0 if every listing was accepted or none was pending, and otherwise with 3. With 500,000 listings to send, it took 150 s and 390 MB.
+`dismiss` clears nothing, and exits with 1, if any of its output can't be written. `send` exits with 0 if every listing was accepted or none was pending, and otherwise with 3. With 500,000 listings to send, it took 150 s and 390 MB.
 
 ## What's proved
 **A batch,** whether `pull` returns it or `sync` saves it:
@@ -252,6 +252,8 @@ kill $!
 - It only answers `empty` if the file is missing, so a book that was lost looks like a new one.
 - If a load returns a book from a file that a save wrote, it's the book that was saved, and the folder has been flushed to disk.
 
+**The demo** only dismisses a notice after a write of its line to standard output has succeeded.
+
 **Where the proofs stop.** Each is about one call, and takes the council's and the store's answers as they come. So they don't show that the council tells the truth, gives two pulls the same record or answers `stale` when it should, or that a store of your own keeps the promises in the `Store` port. They assume that your providers don't call the ports or this package themselves, that Stet's libraries are right, and that memory and time don't run out. Most say nothing about a call that panics, is canceled or never ends.
 
 ## What's checked at run time
@@ -266,5 +268,5 @@ kill $!
 - That a download ends, even if the feed keeps growing.
 - That a program that never sends needs no new grant. That takes over a minute, so run `sh slow/never_sends.sh` by hand.
 - All that `WebCouncil` does over HTTP: reading the feed, posting each request just once, and reading its answer.
-- The programs in this file, and that none of them clears a notice unless a person says so.
-- The stand-ins, the demo, and the wording of notices, errors, reports and reasons, including their control characters.
+- The programs in this file, and that none of them clears a notice unless it was written out and a person said so.
+- The stand-ins, the rest of the demo, and the wording of notices, errors, reports and reasons, including their control characters.

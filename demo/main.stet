@@ -32,8 +32,6 @@ claim before councilfeed.dismiss(notices) {
   }
 }
 
-fn line_of(notice: Notice) -> Text { "{notice}\n" }
-
 fn main() -> u8 {
   agency = cli.read<Agency>("agency") catch e { return cli.report(e) }
   folder = grants.writable(settings.path("DATA") else "tmp/agency")
@@ -65,7 +63,7 @@ fn sync_with_council() -> u8 {
   }
 
   Console.print("applied {report.applied.size}, checkpoint {report.checkpoint}, {report.stop}")
-  print_notices(report.notices)
+  for notice in report.notices { Console.print(notice.text()) }
   if report.stop is :caught_up { 0 } else { 3 }
 }
 
@@ -85,13 +83,11 @@ fn send_to_council() -> u8 {
 // Another run's sync may have saved notices that nobody has seen.
 fn dismiss_notices() {
   notices = councilfeed.load().notices
-  print_notices(notices)
+  for notice in notices { io.write_stdout(line_of(notice)) }
   councilfeed.dismiss(notices)
 }
 
-fn print_notices(notices: [Notice]) {
-  for notice in notices { Console.print(notice.text()) }
-}
+fn line_of(notice: Notice) -> Text { "{notice}\n" }
 
 fn print_pending_edits() {
   for pending in councilfeed.load().pending_edits() { Console.print(pending.text()) }

@@ -37,6 +37,16 @@ expect() {
   fi
 }
 
+# expect_failed_dismiss REDIRECTION
+expect_failed_dismiss() {
+  code=0
+  eval '"$work/demo" dismiss' "$1" 2> /dev/null || code=$?
+  if [ "$code" != 1 ]; then
+    echo "dismiss $1: expected exit 1, but got exit $code"
+    exit 1
+  fi
+}
+
 start_council --hold-back 3
 expect 3 "applied 2, checkpoint 2, waiting for record 3" sync
 expect 0 "" price mill 420000
@@ -85,16 +95,28 @@ kept="conflict on mill: our price 420000.00 was kept over record 3 (repriced to 
 expect 0 "applied 2, checkpoint 4, caught up
 $kept" sync
 for output in '> /dev/full' '>&-'; do
-  if eval '"$work/demo" dismiss' "$output" 2> /dev/null; then
-    echo "dismiss $output: expected a failure"
-    exit 1
-  fi
+  expect_failed_dismiss "$output"
   expect 0 "applied 0, checkpoint 4, caught up
 $kept" sync
   expect 3 "mill: held until its notices are dismissed" send
 done
 expect 0 "$kept" dismiss
 expect 0 "applied 0, checkpoint 4, caught up" sync
+
+# Nor is any notice cleared if the output fills up partway, or its reader leaves. A slow one is fine.
+python3 - > "$DATA/book.json" <<'END'
+import json
+record = {"listing_id": "barn", "at": "2027-01-04T09:00:00Z", "change": "withdrawn"}
+notices = [{"unknown_listing": {"sequence": n, **record}} for n in range(1, 50001)]
+print(json.dumps({"revision": 1, "checkpoint": 50000, "notices": notices, "entries": {}}))
+END
+cp "$DATA/book.json" "$work/before.json"
+(trap '' XFSZ; ulimit -f 8; expect_failed_dismiss '> "$work/log"')
+[ -s "$work/log" ]
+"$work/demo" dismiss 2> /dev/null | head -n 1 > /dev/null
+cmp "$DATA/book.json" "$work/before.json"
+[ "$("$work/demo" dismiss | (sleep 1; grep -c "is for barn"))" = 50000 ]
+expect 0 "" dismiss
 
 # The council's text can't break a line or reach the terminal, and its ids still work as they came.
 DATA="$work/odd"
