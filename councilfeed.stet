@@ -217,6 +217,15 @@ pub fn edit_listing(listing_id: Str, value: Value, at: Moment)
       and next.follows_edit(saved, listing_id, value.field(), Edit { value, at })
   }
 
+  // Each edit that was in the book is still there, or its field has one that's at least as new.
+  claim before Store.save(next) {
+    last load() returned saved and every earlier in saved.edits(listing_id) {
+      any local in next.edits(listing_id) {
+        local.value.field() == earlier.value.field() and local.at >= earlier.at
+      }
+    }
+  }
+
   claim Store.save.calls.size
     == if loaded_book_accepts(listing_id, Edit { value, at }) { 1 } else { 0 }
   claim succeeds == Store.save returned :saved
