@@ -16,6 +16,7 @@
 13. Saving a refusal loses nothing that was saved during the send.
 14. A value that we took back never returns with its field's next record without our being told, unless the book is too old to know of it.
 15. The demo never clears a notice that it couldn't write out.
+16. An edit never replaces a newer edit of its field.
 
 ## Other rules
 - Records are numbered from 1, and a new copy's checkpoint is 0.
@@ -33,7 +34,8 @@
 - A quiet record raises no other conflict. It's applied like any other, and notices that are already saved stay.
 - An edit is refused as late if its field's last change is dated after it and gave another value. A record that repeats a field's value is still its last change.
 - Only a listing that the council has listed can be edited.
-- A second edit of a field takes the place of the first, whatever their times, unless it's refused as late.
+- An edit that isn't late is refused as outdated if its field's saved edit, pending or not, is dated after it and has another value. If the values are the same, the call succeeds, and the edit keeps the later date.
+- Otherwise a second edit of a field takes the place of the first, even if their times are the same.
 - A value is taken back when we drop or replace a pending edit that has it, sent or not. An edit that gives way to a record isn't taken back.
 - The book remembers all of a field's taken-back values until a record next gives that field a value, even the one that it had.
 - If that record changes what the field shows to one of them, there's a notice, unless it raises a conflict with an edit of that field. These come after the record's conflicts, in the order address, price, status.

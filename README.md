@@ -35,7 +35,7 @@ That can run unattended. Its notices stay in the book until a person [dismisses 
 | `sync()` | Pulls a batch and commits it. Its report has the records `applied`, the `checkpoint`, the open `notices` and why it stopped. |
 | `pull()` | Returns a batch that's applied but not saved. Look at its `book` and `report`, and then `commit()` or `cancel()` it. Doing neither doesn't compile. |
 | `load()` | Returns the saved book, which has `checkpoint`, `notices`, `listing_ids()`, `listing(id)`, `council_listing(id)`, `edits(id)` and `pending_edits()`. |
-| `edit_listing(id, :price(420_000), Clock.now())` | Saves a local edit of the `:address`, `:price` or `:status`, unless it's late. |
+| `edit_listing(id, :price(420_000), Clock.now())` | Saves a local edit of the `:address`, `:price` or `:status`, unless it's late or outdated. |
 | `drop_edit(id, :price)` | Goes back to the council's value. It doesn't undo a send. |
 | `send()` | Sends the pending edits to the council, and reports on each of their listings. |
 | `dismiss(notices)` | Clears notices, which otherwise stay in the book and in every report. Pass only those that a person has seen and settled. |
@@ -46,6 +46,8 @@ That can run unattended. Its notices stay in the book until a person [dismisses 
 **A call fails** with `:busy` if someone else saved first, and then it has changed nothing and you can call it again. After `:not_confirmed`, the save either happened in full or not at all. `:not_loaded` means that the book couldn't be read. Each call to the council or the store may take up to 60 s, and the `web.Client` has its own shorter `timeout`.
 
 **A late edit is refused.** A field's *last change* is the highest-numbered applied record that gave it a value. A new listing gives all three, and a sale only the status. An edit is late if that change is dated after it and gave another value, so a tie isn't late. `edit_listing` then fails with a `LateEdit`, which has the `listing_id`, and the `last_change` with its `sequence`, `at` and `value`, so that a person can look and edit again. Nothing is saved, no notice is added, and any earlier edit of the field stays.
+
+**So is an outdated edit.** An edit that isn't late is *outdated* if its field's saved edit is dated after it and has another value, so a tie replaces that edit. `edit_listing` then fails with an `OutdatedEdit`, which has the `listing_id`, and the `newer_edit` with its `value` and `at`. Nothing is saved, and `drop_edit` makes way. If the values are the same, the call succeeds, and the edit keeps the later date.
 
 **A conflict** has the `record`, your `local` edit and an `outcome`:
 
@@ -227,8 +229,9 @@ kill $!
 - The checkpoint and the notices in a sync's report are ones that were saved. A sync only fails if its pull or its save does.
 - `edit_listing` and `drop_edit` change the edit of one field of one listing, and `dismiss` removes just the notices that it's given. The other edits and notices, the council's listings, their last changes and the checkpoint stay as they were.
 - If the edit that's dropped or replaced was pending, the book remembers its value. Those three calls remember no other value, and forget none.
-- Each of those three saves once, and succeeds exactly when the store confirms it. It saves nothing if the load fails, the listing is unknown, the edit is late or there are no notices to dismiss.
+- Each of those three saves once, and succeeds exactly when the store confirms it. It saves nothing if the load fails, the listing is unknown, the edit is late or outdated, or there are no notices to dismiss.
 - `edit_listing` fails with `LateEdit` exactly when the edit is late in the book that it loaded. It then gives that listing and that last change, and hasn't tried to save.
+- It fails with `OutdatedEdit` exactly when the edit is outdated in that book. It then gives that listing and the newer edit, and hasn't tried to save. It never replaces a newer edit, or gives one an earlier date.
 - No edit hides its field's last change if that change is newer, unless the book is too old to know of it (see Limits).
 - Only a commit, `edit_listing`, `drop_edit`, `dismiss` and `send` save the book. Each save has the revision after the one that was loaded, so that the store can tell if someone else saved first.
 - A call that fails with `:busy` has either not tried to save, or was told `busy` by the store.

@@ -70,6 +70,16 @@ LateEdit is Shown {
   }
 }
 
+// The edit was refused, because its field has a newer edit with another value.
+pub data OutdatedEdit { listing_id: Text, newer_edit: Edit }
+
+OutdatedEdit is Shown {
+  fn text(self) -> Text {
+    Edit { value, at } = @newer_edit
+    "our edit of {printable(@listing_id)} is older than the one that's saved ({value} at {at}), so it wasn't saved"
+  }
+}
+
 // An edit whose value differs from the council's in the book.
 pub data PendingEdit { listing_id: Text, local: Edit }
 
@@ -187,20 +197,48 @@ internal spec fn Book.is_next_revision_of(self, earlier: Book) -> Bool {
   @revision == earlier.revision + 1 and identical(self, Book { ..earlier, revision: @revision })
 }
 
-internal fn Book.add_edit(edit self, listing_id: Str, local: Edit) fails UnknownListing | LateEdit {
+internal fn Book.add_edit(edit self, listing_id: Str, local: Edit)
+    fails UnknownListing | LateEdit | OutdatedEdit {
   claim succeeds == (old self).accepts(listing_id, local)
   claim if fails { identical(self, old self) }
-  claim if succeeds {
-    @follows_edit(old self, listing_id, local.value.field(), local)
-  }
+  claim if succeeds { @follows_accepted_edit(old self, listing_id, local) }
 
   edit entry = @entries.get(listing_id) else fail UnknownListing { listing_id }
   if entry.newer_change(local) is some(last_change) { fail LateEdit { listing_id, last_change } }
-  entry.add_edit(local)
+  if entry.newer_edit(local) is some(newer_edit) {
+    if newer_edit.value != local.value { fail OutdatedEdit { listing_id, newer_edit } }
+  } else {
+    entry.add_edit(local)
+  }
 }
 
 internal spec fn Book.accepts(self, listing_id: Str, local: Edit) -> Bool {
-  @council_listing(listing_id) is not none and not @is_late(listing_id, local)
+  @council_listing(listing_id) is not none
+    and not @is_late(listing_id, local)
+    and not @is_outdated(listing_id, local)
+}
+
+// Whether the saved edit of this edit's field is dated after it, and has another value.
+internal spec fn Book.is_outdated(self, listing_id: Str, local: Edit) -> Bool {
+  any saved in @edits(listing_id) {
+    saved.value.field() == local.value.field()
+      and saved.at > local.at
+      and saved.value != local.value
+  }
+}
+
+// Whether this is `earlier` with this edit, which keeps the later date if it was there already.
+internal spec fn Book.follows_accepted_edit(
+  self,
+  earlier: Book,
+  listing_id: Str,
+  local: Edit,
+) -> Bool {
+  if any saved in earlier.edits(listing_id) { saved.value == local.value and saved.at > local.at } {
+    identical(self, Book { ..earlier, revision: @revision })
+  } else {
+    @follows_edit(earlier, listing_id, local.value.field(), local)
+  }
 }
 
 // Whether the last change of the edit's field is dated after the edit, and gave another value.

@@ -38,6 +38,7 @@ pub type Refusal = books.Refusal
 pub type PendingEdit = books.PendingEdit
 pub type UnknownListing = books.UnknownListing
 pub type LateEdit = books.LateEdit
+pub type OutdatedEdit = books.OutdatedEdit
 
 // Returns an id or an address as a notice shows it, with its control characters spelled out.
 pub fn printable(text: Str) -> Text { wording.printable(text) }
@@ -208,13 +209,14 @@ pub fn Batch.commit(take self) -> Report fails StoreError uses Store {
 pub fn Batch.cancel(take self) uses nothing { Batch { .. } = take self }
 
 // Saves an edit that the agency made at the time `at`. Only a send takes it to the council. It's
-// refused if the field's last change is dated after `at`, and gave another value.
+// refused if the field's last change, or else its saved edit, is dated after `at` and has another
+// value. If a newer edit has the same value, that one stays.
 pub fn edit_listing(listing_id: Str, value: Value, at: Moment)
-    fails StoreError | UnknownListing | LateEdit uses Store {
+    fails StoreError | UnknownListing | LateEdit | OutdatedEdit uses Store {
   claim before Store.save(next) {
     last load() returned saved
       and next.revision == saved.revision + 1
-      and next.follows_edit(saved, listing_id, value.field(), Edit { value, at })
+      and next.follows_accepted_edit(saved, listing_id, Edit { value, at })
   }
 
   // Each edit that was in the book is still there, or its field has one that's at least as new.
@@ -239,6 +241,20 @@ pub fn edit_listing(listing_id: Str, value: Value, at: Moment)
       and refusal.listing_id == listing_id
       and last load() returned saved
       and saved.last_change(listing_id, value.field()) == refusal.last_change
+  }
+
+  // Of the others, just the outdated ones are refused as such, each with the edit that's in its
+  // way.
+  claim (fails OutdatedEdit(_))
+    == (last load() returned saved
+      and not saved.is_late(listing_id, Edit { value, at })
+      and saved.is_outdated(listing_id, Edit { value, at }))
+  claim if fails OutdatedEdit(refusal) {
+    Store.save never called
+      and refusal.listing_id == listing_id
+      and refusal.newer_edit.value.field() == value.field()
+      and last load() returned saved
+      and saved.edits(listing_id).has(refusal.newer_edit)
   }
 
   var book = load()

@@ -320,9 +320,15 @@ pub fn Entry.newer_change(self, local: Edit) -> LastChange? {
   if change.at > local.at and change.value != local.value { change } else { none }
 }
 
+// Returns the saved edit of the same field, if that's dated after this one.
+pub fn Entry.newer_edit(self, local: Edit) -> Edit? {
+  saved = try @edit_of(local.value.field())
+  if saved.at > local.at { saved } else { none }
+}
+
 // The new edit takes the place of any earlier one of the same field.
 pub fn Entry.add_edit(edit self, local: Edit) {
-  proved require @newer_change(local) is none
+  proved require @newer_change(local) is none and @newer_edit(local) is none
   claim @council == old @council and @stamps == old @stamps
   claim every other: Edit {
     @edits.has(other)

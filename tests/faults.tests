@@ -107,6 +107,27 @@ test "an old edit that races the sync of a sale is refused or reported, and neve
   expect noticed_records() == if confirmed[0] { [6] } else { [] }
 }
 
+test "of the edits of one field that race, the newest that was confirmed is kept" {
+  publish_houses()
+  _ = councilfeed.sync()
+
+  // The first task has the newest edit.
+  confirmed = simulate(only: [], () => tasks.map_index(3, task => {
+    councilfeed.edit_listing(
+      "1",
+      :address("{task} Low Road"),
+      minute(30) - 1m * task,
+    ) catch councilfeed.StoreError(:busy) | councilfeed.OutdatedEdit(_) {
+      return false
+    }
+
+    true
+  }))
+
+  expect confirmed.find(true) is some(newest)
+    and councilfeed.load().listing("1")?.address == "{newest} Low Road"
+}
+
 // Returns the numbers of the records that the saved notices are about.
 fn noticed_records() -> List<Int> {
   councilfeed.load().notices.map(notice => match notice {

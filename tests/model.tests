@@ -1,8 +1,8 @@
 // Runs generated steps on the package and on a plain model of its rules, and compares the two.
 
 import councilfeed {
-  Change, Council, Field, LastChange, LateEdit, ListingReport, Notice, Offer, Order, Outcome, Price,
-  SendOutcome, Value,
+  Change, Council, Edit, Field, LastChange, LateEdit, ListingReport, Notice, Offer, Order,
+  OutdatedEdit, Outcome, Price, SendOutcome, Value,
 }
 
 with councilfeed
@@ -329,6 +329,19 @@ fn type_in(edit model: Model, house: House, typed: Typed, minute: Minute) {
       and refusal == LateEdit {
         listing_id: house.name,
         last_change: LastChange { sequence, at: moment(changed), value: theirs },
+      }
+
+    expect councilfeed.load() == earlier
+  } else if model.edits.get((house, field)) is some((mine, edited)) and edited > minute {
+    if mine == value {
+      return councilfeed.edit_listing(house.name, value, moment(minute))
+    }
+
+    earlier = councilfeed.load()
+    expect councilfeed.edit_listing(house.name, value, moment(minute)) fails OutdatedEdit(refusal)
+      and refusal == OutdatedEdit {
+        listing_id: house.name,
+        newer_edit: Edit { value: mine, at: moment(edited) },
       }
 
     expect councilfeed.load() == earlier

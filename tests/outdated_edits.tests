@@ -1,6 +1,6 @@
 // Edits that reach the book after a newer edit of their field.
 
-import councilfeed { Council, Edit, LateEdit, Offer, Value, load }
+import councilfeed { Council, Edit, LateEdit, Offer, OutdatedEdit, Value, load }
 import time
 
 with councilfeed
@@ -21,8 +21,9 @@ fn noon_edit(value: Value) -> Edit { Edit { value, at: at("12:00") } }
 
 fn expect_refusal(value: Value, edited: Moment, newer: Value) {
   earlier = load()
-  expect type_in(value, edited) fails _
-  expect load() == earlier and earlier.edits("mill").has(noon_edit(newer))
+  expect type_in(value, edited) fails OutdatedEdit(refusal)
+    and refusal == OutdatedEdit { listing_id: "mill", newer_edit: noon_edit(newer) }
+  expect load() == earlier
 }
 
 test "an older withdrawal can't replace a sale, but a tie can" {
@@ -59,4 +60,9 @@ test "an edit that isn't pending is protected too, but only in its own field" {
 
   type_in(:status(:withdrawn), at("11:00"))
   expect load().listing("mill")?.status == :withdrawn
+}
+
+test "a refusal says which edit is in the way" {
+  expect "{OutdatedEdit { listing_id: "mill", newer_edit: noon_edit(:status(:sold(390_000))) }}"
+    == "our edit of mill is older than the one that's saved (status sold for 390000.00 at 2027-01-04T12:00:00.000Z), so it wasn't saved"
 }

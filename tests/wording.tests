@@ -1,8 +1,8 @@
 // Whatever the council sends as an id or an address, a notice or an error stays one plain line.
 
 import councilfeed {
-  Change, Conflict, Edit, LastChange, LateEdit, ListingReport, Notice, Offer, Outcome, PendingEdit,
-  Record, Refusal, ReturnedValue, UnknownListing,
+  Change, Conflict, Edit, LastChange, LateEdit, ListingReport, Notice, Offer, OutdatedEdit, Outcome,
+  PendingEdit, Record, Refusal, ReturnedValue, UnknownListing,
 }
 
 fn has_control(text: Str) -> Bool {
@@ -13,10 +13,12 @@ test "no notice or error has a control character" (
   notice: Notice,
   unknown: UnknownListing,
   late: LateEdit,
+  outdated: OutdatedEdit,
 ) {
   expect not has_control("{notice}")
   expect not has_control("{unknown}")
   expect not has_control("{late}")
+  expect not has_control("{outdated}")
 }
 
 // Returns each kind of notice, error and report, with `text` as every id, address and reason.
@@ -32,6 +34,7 @@ fn wordings(text: Str) -> List<Text> {
     Notice.returned_value(ReturnedValue { record, value: :address(text) }).text(),
     UnknownListing { listing_id: text }.text(),
     LateEdit { listing_id: text, last_change }.text(),
+    OutdatedEdit { listing_id: text, newer_edit: local }.text(),
     PendingEdit { listing_id: text, local }.text(),
     ListingReport { listing_id: text, changes: [change], outcome: :refused(text) }.text(),
     ListingReport { listing_id: text, changes: [change], outcome: :unconfirmed(text) }.text(),
