@@ -44,7 +44,7 @@
 - Listing ids come in the order that the council first listed them.
 - Odd text from the council is kept, and never blocks the feed. The control characters in an id, an address or a send's reason are spelled out in notices, errors, a send's report and the demo's lists. Nothing else is, so a backslash is shown as it is.
 - The limits in README.md stand: separate pulls aren't compared, a feed that starts its numbers again can't be told from the old one, a missing book is taken for a new one, and half a surrogate pair is read as U+FFFD.
-- A saved file that's damaged, or has a field that this version doesn't know, can't be loaded. It's never taken for an empty book.
+- A saved file that isn't a valid book, or has a field that this version doesn't know, can't be loaded, and is never taken for an empty book. Damage that leaves a valid book isn't noticed.
 - An edit is pending if its value differs from the council's in the book. An edit that the council has accepted stays pending until a sync brings its record.
 - A send works from the book as it was at its start, and makes at most one request for each listing with pending edits. After one that's unconfirmed it makes no more, and a later listing that needed none is still reported as held or unsendable.
 - The council gives all three of its answers to a request with a 2xx status. Any other status leaves the listing unconfirmed.
