@@ -1,52 +1,32 @@
 // Records that leave their listing showing just what it did.
 
 import councilfeed {
-  Change, ChangeRequest, Council, Inbox, LastChange, LateEdit, Offer, Price, SendOutcome, Value,
-  load, send, sync,
+  Change, ChangeRequest, Council, Inbox, LastChange, LateEdit, Price, Value, load, sync,
 }
-import time
+import ./helpers { at, list_and_sync, pending, send_outcomes, sync_notices, type_in }
 
 with councilfeed
 
-fn at(clock: Str) -> Moment {
-  time.parse("2027-01-04T{clock}:00Z") else panic("that's a time")
-}
-
-fn list_mill_and_quay() {
-  Council.publish("mill", :listed(Offer { address: "1 Mill Lane", price: 400_000 }), at("09:00"))
-  Council.publish("quay", :listed(Offer { address: "2 Quay Street", price: 700_000 }), at("09:00"))
-}
-
-fn sync_and_edit_mill(values: [Value]) {
-  list_mill_and_quay()
-  _ = sync()
-  for value in values { councilfeed.edit_listing("mill", value, at("10:00")) }
-}
-
-fn sync_notices() -> List<Text> { sync().notices.map(notice => "{notice}") }
-
-fn send_outcomes() -> List<SendOutcome> { send().listings.map(report => report.outcome) }
-
-fn pending() -> List<Value> { load().pending_edits().map(pending => pending.local.value) }
-
 test "our own price coming back doesn't hold a later withdrawal" {
-  sync_and_edit_mill([:price(420_000)])
-  Council.date = at("10:05")
-  expect send_outcomes() == [:accepted(3)]
-  councilfeed.edit_listing("mill", :status(:withdrawn), at("10:10"))
+  list_and_sync(["mill", "quay"])
+  type_in("mill", :price(420_000))
+  expect send_outcomes() == [("mill", :accepted(3))]
+  type_in("mill", :status(:withdrawn), "10:10")
 
   report = sync()
   expect report.applied.map(record => record.sequence) == [3] and report.notices.is_empty()
-  expect send_outcomes() == [:accepted(4)]
+  expect send_outcomes() == [("mill", :accepted(4))]
   expect Inbox.submit.calls.last()?.args.request
     == ChangeRequest { listing_id: "mill", seen: 3, changes: [:withdrawn] }
 }
 
 test "two edits that are sent together, and dated before we made them, raise no conflict" {
-  sync_and_edit_mill([:price(420_000), :status(:withdrawn)])
+  list_and_sync(["mill", "quay"])
+  type_in("mill", :price(420_000))
+  type_in("mill", :status(:withdrawn))
   Council.date = at("09:59")
   Council.page_size = each(1, 100)
-  expect send_outcomes() == [:accepted(4)]
+  expect send_outcomes() == [("mill", :accepted(4))]
 
   report = sync()
   expect report.applied.map(record => record.sequence) == [3, 4] and report.notices.is_empty()
@@ -54,18 +34,20 @@ test "two edits that are sent together, and dated before we made them, raise no 
 }
 
 test "a quiet record moves the checkpoint, and is its field's last change" {
-  sync_and_edit_mill([:status(:withdrawn)])
+  list_and_sync(["mill", "quay"])
+  type_in("mill", :status(:withdrawn))
   Council.publish("mill", :repriced(400_000), at("09:30"))
   report = sync()
   expect report.checkpoint == 3 and report.notices.is_empty()
-  expect pending() == [:status(:withdrawn)]
+  expect pending() == [("mill", :status(:withdrawn))]
 
-  expect councilfeed.edit_listing("mill", :price(420_000), at("09:15")) fails LateEdit(refusal)
+  expect type_in("mill", :price(420_000), "09:15") fails LateEdit(refusal)
     and refusal.last_change == LastChange { sequence: 3, at: at("09:30"), value: :price(400_000) }
 }
 
 test "each record is judged by itself, however they're split into pages and syncs" {
-  sync_and_edit_mill([:status(:withdrawn)])
+  list_and_sync(["mill", "quay"])
+  type_in("mill", :status(:withdrawn))
   Council.page_size = each(1, 100)
   syncs_between = each(false, true)
   prices: List<Price> = [380_000, 380_000, 400_000]
@@ -81,8 +63,9 @@ test "each record is judged by itself, however they're split into pages and sync
 }
 
 test "a record that replaces an edit isn't quiet, even if it repeats the council's value" {
-  sync_and_edit_mill([:price(420_000)])
-  councilfeed.edit_listing("mill", :status(:withdrawn), at("12:00"))
+  list_and_sync(["mill", "quay"])
+  type_in("mill", :price(420_000))
+  type_in("mill", :status(:withdrawn), "12:00")
   Council.publish("mill", :repriced(400_000), at("11:00"))
   expect sync_notices() == [
     "conflict on mill: our price 420000.00 gave way to record 3 (repriced to 400000.00)",
@@ -91,15 +74,17 @@ test "a record that replaces an edit isn't quiet, even if it repeats the council
 }
 
 test "a record that changes what the listing shows is a conflict, and holds it" {
-  sync_and_edit_mill([:price(420_000)])
+  list_and_sync(["mill", "quay"])
+  type_in("mill", :price(420_000))
   Council.publish("mill", :withdrawn, at("09:30"))
   expect sync_notices()
     == ["conflict on mill: our price 420000.00 was set without knowing of record 3 (withdrawn)"]
-  expect send_outcomes() == [:held]
+  expect send_outcomes() == [("mill", :held)]
 }
 
 test "an edit that gives way is reported, and so is a record for a listing that was never listed" {
-  sync_and_edit_mill([:price(420_000)])
+  list_and_sync(["mill", "quay"])
+  type_in("mill", :price(420_000))
   Council.publish("mill", :repriced(380_000), at("11:00"))
   Council.publish("barn", :withdrawn, at("11:00"))
   expect sync_notices() == [
@@ -116,16 +101,19 @@ test "a record that only looks quiet because our edit hides it is reported, and 
     (:price(420_000), :repriced(400_000)),
   )
 
-  sync_and_edit_mill([value])
+  list_and_sync(["mill", "quay"])
+  type_in("mill", value)
   shown = load().listing("mill")
   Council.publish("mill", change, at(each("09:30", "10:00")))
   expect sync().notices is [:conflict(conflict)] and conflict.outcome == :edit_kept
   expect load().listing("mill") == shown
-  expect send_outcomes() == [:held]
+  expect send_outcomes() == [("mill", :held)]
 }
 
 test "a quiet record that one edit hides is no conflict with the others" {
-  sync_and_edit_mill([:price(420_000), :status(:withdrawn)])
+  list_and_sync(["mill", "quay"])
+  type_in("mill", :price(420_000))
+  type_in("mill", :status(:withdrawn))
   Council.publish("mill", :repriced(380_000), at("09:30"))
   expect sync_notices()
     == ["conflict on mill: our price 420000.00 was kept over record 3 (repriced to 380000.00)"]
@@ -135,10 +123,10 @@ test "our own record is still reported if we gave one of its fields another valu
   (sent, later): (Value, Value) =
     each((:price(420_000), :price(430_000)), (:address("1a Mill Lane"), :status(:withdrawn)))
 
-  sync_and_edit_mill([sent])
-  Council.date = at("10:05")
-  expect send_outcomes() == [:accepted(3)]
-  councilfeed.edit_listing("mill", later, at("10:10"))
+  list_and_sync(["mill", "quay"])
+  type_in("mill", sent)
+  expect send_outcomes() == [("mill", :accepted(3))]
+  type_in("mill", later, "10:10")
   expect sync().notices is [:conflict(conflict)]
     and conflict.outcome == :edit_kept
     and conflict.local.value == later

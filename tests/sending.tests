@@ -1,39 +1,16 @@
 // Sending the agency's edits to the stand-in council.
 
 import councilfeed {
-  Change, ChangeRequest, Checkpoint, Council, Inbox, ListingReport, Notice, Offer, Price, Refusal,
-  SendOutcome, Store, StoreError, Value, load, send, sync,
+  Change, ChangeRequest, Checkpoint, Council, Inbox, ListingReport, Notice, Price, Refusal,
+  SendOutcome, Store, StoreError, load, send, sync,
 }
-import time
+import ./helpers { at, list, list_and_sync, listed, pending, send_outcomes, sync_notices, type_in }
 
 with councilfeed
-
-fn at(clock: Str) -> Moment {
-  time.parse("2027-01-04T{clock}:00Z") else panic("that's a time")
-}
-
-fn sync_mill_and_quay() {
-  Council.publish("mill", :listed(Offer { address: "1 Mill Lane", price: 400_000 }), at("09:00"))
-  Council.publish("quay", :listed(Offer { address: "2 Quay Street", price: 700_000 }), at("09:00"))
-  Council.date = at("12:00")
-  _ = sync()
-}
-
-fn type_in(listing_id: Str, value: Value) {
-  councilfeed.edit_listing(listing_id, value, at("10:00"))
-}
 
 fn reprice_both() {
   type_in("mill", :price(420_000))
   type_in("quay", :price(690_000))
-}
-
-fn pending() -> List<(Text, Value)> {
-  load().pending_edits().map(pending => (pending.listing_id, pending.local.value))
-}
-
-fn send_outcomes() -> List<(Text, SendOutcome)> {
-  send().listings.map(report => (report.listing_id, report.outcome))
 }
 
 fn requests() -> List<ChangeRequest> { Inbox.submit.calls.map(call => call.args.request) }
@@ -45,7 +22,7 @@ fn expect_sync_to_settle(checkpoint: Checkpoint) {
 }
 
 test "a pending price is sent, and only reaches the book by a sync" {
-  sync_mill_and_quay()
+  list_and_sync(["mill", "quay"])
   type_in("mill", :price(420_000))
   type_in("quay", :price(700_000))
   expect pending() == [("mill", :price(420_000))]
@@ -61,7 +38,7 @@ test "a pending price is sent, and only reaches the book by a sync" {
 }
 
 test "a sale is sent after its price, and its address isn't sent" {
-  sync_mill_and_quay()
+  list_and_sync(["mill", "quay"])
   type_in("mill", :status(:sold(410_000)))
   type_in("mill", :price(420_000))
   type_in("mill", :address("1a Mill Lane"))
@@ -81,38 +58,37 @@ test "a sale is sent after its price, and its address isn't sent" {
 }
 
 test "a listing goes back on the market as one new listing" {
-  sync_mill_and_quay()
+  list_and_sync(["mill", "quay"])
   Council.publish("mill", :withdrawn, at("09:30"))
   _ = sync()
   type_in("mill", :status(:for_sale))
   type_in("mill", :price(390_000))
 
   expect send_outcomes() == [("mill", :accepted(4))]
-  changes = [Change.listed(Offer { address: "1 Mill Lane", price: 390_000 })]
+  changes = [listed("1 Mill Lane", 390_000)]
   expect requests() == [ChangeRequest { listing_id: "mill", seen: 3, changes }]
   expect_sync_to_settle(4)
 }
 
 test "a stale listing needs a sync, and its conflict then holds it until it's dismissed" {
-  sync_mill_and_quay()
+  list_and_sync(["mill", "quay"])
   type_in("mill", :price(420_000))
   type_in("quay", :status(:withdrawn))
   Council.publish("mill", :repriced(380_000), at("09:30"))
   expect send_outcomes() == [("mill", :stale), ("quay", :accepted(4))]
 
-  notices = sync().notices
-  expect notices.map(notice => "{notice}")
+  expect sync_notices()
     == ["conflict on mill: our price 420000.00 was kept over record 3 (repriced to 380000.00)"]
   expect send().listings == [ListingReport { listing_id: "mill", changes: [], outcome: :held }]
   expect requests().size == 2
 
-  councilfeed.dismiss(notices)
+  councilfeed.dismiss(load().notices)
   expect send_outcomes() == [("mill", :accepted(5))]
   expect requests().last()?.seen == 4
 }
 
 test "a lost answer stops the send, and its change isn't published again" {
-  sync_mill_and_quay()
+  list_and_sync(["mill", "quay"])
   reprice_both()
   Council.lose_next_answer()
   expect send().listings == [
@@ -129,7 +105,7 @@ test "a lost answer stops the send, and its change isn't published again" {
 }
 
 test "an accepted edit stays pending while its record is beyond a gap" {
-  sync_mill_and_quay()
+  list_and_sync(["mill", "quay"])
   Council.publish("quay", :repriced(680_000), at("09:30"))
   Council.hold_back(3)
   type_in("mill", :price(420_000))
@@ -143,7 +119,7 @@ test "an accepted edit stays pending while its record is beyond a gap" {
 }
 
 test "a call that fails, times out, is canceled or breaks is unconfirmed, and isn't made again" {
-  sync_mill_and_quay()
+  list_and_sync(["mill", "quay"])
   reprice_both()
   Inbox.submit.answer_next(
     each(:failed("down"), :timed_out, :cut_short(:answered(:stale)), :canceled, :malformed)
@@ -154,16 +130,13 @@ test "a call that fails, times out, is canceled or breaks is unconfirmed, and is
 }
 
 test "after an unconfirmed listing, one that needs no request is still held or unsendable" {
-  sync_mill_and_quay()
-  for id in ["barn", "farm"] {
-    Council.publish(id, :listed(Offer { address: "3 Farm Road", price: 90 }), at("09:00"))
-    Council.publish(id, :withdrawn, at("09:00"))
-  }
-
+  list_and_sync(["mill", "quay"])
+  list(["barn", "farm"])
+  for id in ["barn", "farm"] { Council.publish(id, :withdrawn, at("09:00")) }
   _ = sync()
   reprice_both()
   for id in ["barn", "farm"] { type_in(id, :address("The Barn")) }
-  Council.publish("barn", :repriced(80), at("09:30"))
+  Council.publish("barn", :repriced(80_000), at("09:30"))
   _ = sync()
 
   Council.go_down()
@@ -177,14 +150,14 @@ test "after an unconfirmed listing, one that needs no request is still held or u
 
 test "a record that came before its listing doesn't hold it" {
   Council.publish("mill", :withdrawn, at("08:00"))
-  sync_mill_and_quay()
+  list_and_sync(["mill", "quay"])
   type_in("mill", :price(420_000))
   expect load().notices is [:unknown_listing(_)]
   expect send_outcomes() == [("mill", :accepted(4))]
 }
 
 test "a send fails, with no request, if the book can't be loaded" {
-  sync_mill_and_quay()
+  list_and_sync(["mill", "quay"])
   reprice_both()
   Store.load.answer_next(:failed("damaged"))
   expect send() fails :not_loaded("damaged")
@@ -196,7 +169,7 @@ fn refusal(listing_id: Str, price: Price) -> Notice {
 }
 
 fn set_up_refusal() {
-  sync_mill_and_quay()
+  list_and_sync(["mill", "quay"])
   type_in("mill", :price(420_000))
   Council.refuse("mill", "not yours")
 }

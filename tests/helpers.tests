@@ -1,0 +1,51 @@
+// What the tests share. Every test takes place on 2027-01-04, in UTC. Unless it says otherwise, the
+// council lists its houses at 09:00, we edit them at 10:00, and it dates what we send 10:05.
+
+import councilfeed { Change, Council, Offer, Price, SendOutcome, Value }
+import time
+
+with councilfeed
+
+pub fn at(clock: Str) -> Moment {
+  time.parse("2027-01-04T{clock}:00Z") else panic("that's a time")
+}
+
+// This counts from 09:00, for a test in which only the order of the times matters.
+pub fn minute(n: Size) -> Moment { at("09:00") + 1m * n }
+
+pub fn listed(address: Str, price: Price) -> Change { :listed(Offer { address, price }) }
+
+pub fn first_listing(listing_id: Str) -> Change {
+  match listing_id {
+    "mill" => listed("1 Mill Lane", 400_000)
+    "quay" => listed("2 Quay Street", 700_000)
+    else => listed("3 Farm Road", 90_000)
+  }
+}
+
+// Has the council publish each house's first listing.
+pub fn list(listing_ids: [Str]) {
+  for id in listing_ids { Council.publish(id, first_listing(id), at("09:00")) }
+  Council.date = at("10:05")
+}
+
+pub fn list_and_sync(listing_ids: [Str]) {
+  list(listing_ids)
+  _ = councilfeed.sync()
+}
+
+pub fn type_in(listing_id: Str, value: Value, clock: Str = "10:00") {
+  councilfeed.edit_listing(listing_id, value, at(clock))
+}
+
+// Syncs, and returns the wording of each open notice.
+pub fn sync_notices() -> List<Text> { councilfeed.sync().notices.map(notice => "{notice}") }
+
+// Sends, and returns what became of each listing.
+pub fn send_outcomes() -> List<(Text, SendOutcome)> {
+  councilfeed.send().listings.map(report => (report.listing_id, report.outcome))
+}
+
+pub fn pending() -> List<(Text, Value)> {
+  councilfeed.load().pending_edits().map(pending => (pending.listing_id, pending.local.value))
+}
