@@ -1,78 +1,13 @@
+import ./tests/helpers { numbers, publish_withdrawals, withdrawal }
+
 with councilfeed
 
 fn minute(n: u8) -> Moment { Moment.epoch() + 1m * Int(n) }
-
-fn withdrawal(sequence: Sequence, listing_id: Str = "mill") -> Record {
-  Record { sequence, listing_id, at: minute(0), change: :withdrawn }
-}
-
-fn publish_withdrawals(count: Size) {
-  for _ in 0..count { Council.publish("mill", :withdrawn, minute(0)) }
-}
-
-fn numbers(run: [Record]) -> List<Int> { run.map(record => Int(record.sequence)) }
 
 fn expect_download(checkpoint: Checkpoint, expected: [Int], expected_stop: Stop) {
   (run, stop) = download(checkpoint)
   expect numbers(run) == expected
   expect stop == expected_stop
-}
-
-fn served_after(checkpoint: Checkpoint) -> List<Int> {
-  :page(page) = Council.records_after(checkpoint) else panic("the stand-in is up")
-  numbers(page.records)
-}
-
-test "the stand-in serves the gaps, repeats and order that it's asked for" {
-  publish_withdrawals(7)
-  Council.page_size = 3
-  expect served_after(2) == [3, 4, 5]
-
-  Council.order = :reversed
-  Council.hold_back(4)
-  expect served_after(2) == [5, 3]
-
-  Council.order = :in_order
-  Council.repeats = true
-  expect served_after(2) == [1, 2, 3, 5, 3, 5]
-}
-
-test "the stand-in shuffles a page" {
-  publish_withdrawals(20)
-  in_order = served_after(0)
-  Council.order = :shuffled(seed: 1)
-  expect served_after(0) != in_order and served_after(0).sorted() == in_order
-}
-
-// This fault makes the stand-in lose a record from its first page.
-const lost_record = "gap(council, 2)"
-
-test "a record that a simulation loses leaves a gap, even if the stand-in repeats itself" {
-  publish_withdrawals(1)
-  Council.repeats = each(false, true)
-  expect simulate(replay: lost_record, () => sync().stop) == :gap(1)
-}
-
-type Few = Int where 1 <= it <= 5
-type EarlyCheckpoint = Int where 0 <= it <= 5
-
-test "a page that loses a record lacks just one new number, whatever the settings" (
-  checkpoint: EarlyCheckpoint,
-  unread: Few,
-  page_size: Few,
-  repeats: Bool,
-  order: Order,
-) {
-  publish_withdrawals(checkpoint + unread)
-  Council.page_size = page_size
-  Council.repeats = repeats
-  Council.order = order
-
-  whole = served_after(checkpoint)
-  served = simulate(replay: lost_record, () => served_after(checkpoint))
-  expect Set.of(whole).difference(Set.of(served)).keys() is [lost]
-    and lost > checkpoint
-    and served.sorted() == whole.filter(number => number != lost).sorted()
 }
 
 test "a download reads every page, however the records come" {

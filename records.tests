@@ -1,9 +1,7 @@
-fn withdrawal(sequence: Sequence, listing_id: Str = "a") -> Record {
-  Record { sequence, listing_id, at: Moment.epoch(), change: :withdrawn }
-}
+import ./tests/helpers { numbers, withdrawal }
 
 fn numbers_taken(received: [Sequence], checkpoint: Checkpoint) -> List<Int> {
-  unbroken_run(received.map(n => withdrawal(n)), checkpoint).map(record => Int(record.sequence))
+  numbers(unbroken_run(received.map(n => withdrawal(n)), checkpoint))
 }
 
 test numbers_taken {
@@ -18,12 +16,12 @@ test numbers_taken {
 }
 
 test "a number that came with two different records ends the run" {
-  received = [withdrawal(1), withdrawal(2), withdrawal(2, "b"), withdrawal(2), withdrawal(3)]
+  received = [withdrawal(1), withdrawal(2), withdrawal(2, "quay"), withdrawal(2), withdrawal(3)]
   expect unbroken_run(received, 0) == [withdrawal(1)]
 }
 
 test "a dispute over a record that's already applied holds nothing up" {
-  expect unbroken_run([withdrawal(1), withdrawal(1, "b"), withdrawal(2)], 1) == [withdrawal(2)]
+  expect unbroken_run([withdrawal(1), withdrawal(1, "quay"), withdrawal(2)], 1) == [withdrawal(2)]
 }
 
 test "the largest number ends the run" {

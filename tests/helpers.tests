@@ -1,7 +1,7 @@
 // What the tests share. Every test takes place on 2027-01-04, in UTC. Unless it says otherwise, the
 // council lists its houses at 09:00, we edit them at 10:00, and it dates what we send 10:05.
 
-import councilfeed { Change, Council, Offer, Price, SendOutcome, Value }
+import councilfeed { Change, Council, Offer, Price, Record, SendOutcome, Sequence, Value }
 import time
 
 with councilfeed
@@ -49,3 +49,14 @@ pub fn send_outcomes() -> List<(Text, SendOutcome)> {
 pub fn pending() -> List<(Text, Value)> {
   councilfeed.load().pending_edits().map(pending => (pending.listing_id, pending.local.value))
 }
+
+// These two make records for a test that's only about their numbers.
+pub fn withdrawal(sequence: Sequence, listing_id: Str = "mill") -> Record {
+  Record { sequence, listing_id, at: at("09:00"), change: :withdrawn }
+}
+
+pub fn publish_withdrawals(count: Size) {
+  for _ in 0..count { Council.publish("mill", :withdrawn, at("09:00")) }
+}
+
+pub fn numbers(records: [Record]) -> List<Int> { records.map(record => Int(record.sequence)) }
