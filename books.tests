@@ -1,6 +1,5 @@
-import ./records { Change, Offer, Sequence }
-
-fn minute(n: u8) -> Moment { Moment.epoch() + 1m * Int(n) }
+import ./records { Change, Sequence }
+import ./tests/helpers { listed, minute }
 
 fn change_of(sequence: Sequence, listing_id: Str, change: Change) -> Record {
   Record { sequence, listing_id, at: minute(5), change }
@@ -8,8 +7,8 @@ fn change_of(sequence: Sequence, listing_id: Str, change: Change) -> Record {
 
 fn history() -> List<Record> {
   [
-    change_of(1, "mill", :listed(Offer { address: "1 Mill Lane", price: 400 })),
-    change_of(2, "quay", :listed(Offer { address: "2 Quay Street", price: 700 })),
+    change_of(1, "mill", listed("1 Mill Lane", 400)),
+    change_of(2, "quay", listed("2 Quay Street", 700)),
     change_of(3, "mill", :repriced(380)),
     change_of(4, "quay", :sold(690)),
   ]
@@ -40,10 +39,7 @@ test "a record after a gap waits until the gap is filled" {
 }
 
 test "a listing far beyond a gap waits too" {
-  far = change_of(each(6, 1000, Int.max_value()), "barn", :listed(Offer {
-    address: "3 Farm Road",
-    price: 90,
-  }))
+  far = change_of(each(6, 1000, Int.max_value()), "barn", listed("3 Farm Road", 90))
 
   expect book_after(history() + [far]) == book_after(history())
 }
@@ -104,15 +100,15 @@ test "the ids stay in the order that the council first listed them" {
   var book = book_after(history())
   book.add_edit("mill", Edit { value: :price(500), at: minute(9) })
   book.drop_edit("mill", :price)
-  offer = Offer { address: "3 Farm Road", price: 90 }
-  _ = book.apply([change_of(5, "barn", :listed(offer)), change_of(6, "mill", :listed(offer))])
+  change = listed("3 Farm Road", 90)
+  _ = book.apply([change_of(5, "barn", change), change_of(6, "mill", change)])
   expect book.listing_ids() == ["mill", "quay", "barn"]
 }
 
 fn pending_wordings(book: Book) -> List<Text> { book.pending_edits().map(pending => "{pending}") }
 
 test "pending edits come by listing, and then by address, price and status" {
-  barn = change_of(5, "barn", :listed(Offer { address: "3 Farm Road", price: 90 }))
+  barn = change_of(5, "barn", listed("3 Farm Road", 90))
   var book = book_after(history() + [barn])
   book.add_edit("barn", Edit { value: :price(95), at: minute(6) })
   book.add_edit("mill", Edit { value: :status(:sold(410)), at: minute(7) })
@@ -144,12 +140,12 @@ fn last_changes(changes: [Change]) -> List<Int> {
   Field.all.filter_map(field => book.last_change("mill", field).map(last => Int(last.sequence)))
 }
 
-const listed = Change.listed(Offer { address: "1 Mill Lane", price: 400 })
+const new_listing = listed("1 Mill Lane", 400)
 
 test last_changes {
-  [:withdrawn]                                 => []
-  [:withdrawn, listed]                         => [2, 2, 2]
-  [listed, :sold(390)]                         => [1, 1, 2]
-  [listed, :repriced(400), :withdrawn]         => [1, 2, 3]
-  [listed, :repriced(380), :sold(390), listed] => [4, 4, 4]
+  [:withdrawn]                              => []
+  [:withdrawn, new_listing]                 => [2, 2, 2]
+  [new_listing, :sold(390)]                 => [1, 1, 2]
+  [new_listing, :repriced(400), :withdrawn] => [1, 2, 3]
+  [new_listing, :repriced(380), :sold(390), new_listing] => [4, 4, 4]
 }

@@ -1,8 +1,6 @@
-import ./tests/helpers { numbers, publish_withdrawals, withdrawal }
+import ./tests/helpers { list, list_and_sync, minute, numbers, publish_withdrawals, withdrawal }
 
 with councilfeed
-
-fn minute(n: u8) -> Moment { Moment.epoch() + 1m * Int(n) }
 
 fn expect_download(checkpoint: Checkpoint, expected: [Int], expected_stop: Stop) {
   (run, stop) = download(checkpoint)
@@ -109,24 +107,19 @@ test "a feed that always has more doesn't keep a download going" {
   with Council = EndlessCouncil {} { expect_download(0, [1, 2, 3], :caught_up) }
 }
 
-fn publish_mill() {
-  Council.publish("mill", :listed(Offer { address: "1 Mill Lane", price: 400 }), minute(1))
-}
-
 test "a sync goes on from the saved checkpoint" {
-  publish_mill()
+  list(["mill"])
   expect sync().checkpoint == 1
 
-  Council.publish("mill", :repriced(380), minute(2))
+  Council.publish("mill", :repriced(380_000), minute(2))
   report = sync()
   expect numbers(report.applied) == [2] and report.checkpoint == 2 and report.stop == :caught_up
   expect Council.records_after.calls.map(call => Int(call.args.checkpoint)) == [0, 1]
-  expect load().listing("mill")?.price == 380
+  expect load().listing("mill")?.price == 380_000
 }
 
 test "a sync saves what it reports, whatever the size of the batch" {
-  publish_mill()
-  _ = sync()
+  list_and_sync(["mill"])
   size = each(0..=250)
   publish_withdrawals(size)
 
@@ -136,9 +129,9 @@ test "a sync saves what it reports, whatever the size of the batch" {
 }
 
 test "a sync saves what came before a gap, and the rest once it's filled" {
-  publish_mill()
-  Council.publish("mill", :repriced(380), minute(2))
-  Council.publish("mill", :sold(375), minute(3))
+  list(["mill"])
+  Council.publish("mill", :repriced(380_000), minute(2))
+  Council.publish("mill", :sold(375_000), minute(3))
   Council.hold_back(2)
   expect sync().stop == :gap(2)
   expect load().checkpoint == 1 and load().listing("mill")?.status == :for_sale
@@ -146,12 +139,11 @@ test "a sync saves what came before a gap, and the rest once it's filled" {
   Council.release(2)
   expect sync().stop == :caught_up
   expect load().listing("mill")
-    == Listing { address: "1 Mill Lane", price: 380, status: :sold(375) }
+    == Listing { address: "1 Mill Lane", price: 380_000, status: :sold(375_000) }
 }
 
 test "a sync saves what came before a dispute, and the rest once the council's pages agree" {
-  publish_mill()
-  _ = sync()
+  list_and_sync(["mill"])
   publish_withdrawals(3)
   serve_pages(4, [[withdrawal(2), withdrawal(3, "quay")], [withdrawal(3), withdrawal(4)]])
   expect sync().stop == :disputed(3)
@@ -163,24 +155,23 @@ test "a sync saves what came before a dispute, and the rest once the council's p
 }
 
 test "a sync that only gets repeats saves nothing" {
-  publish_mill()
-  _ = sync()
+  list_and_sync(["mill"])
   Council.repeats = true
   expect sync().applied.is_empty()
   expect Store.save.calls.size == 1
 }
 
 test "a batch can be looked at and canceled, and then comes again" {
-  publish_mill()
+  list(["mill"])
   batch = pull()
   previewed = batch.book.listing("mill")?.price
   batch.cancel()
-  expect previewed == 400 and load() == Book.new()
+  expect previewed == 400_000 and load() == Book.new()
   expect numbers(sync().applied) == [1]
 }
 
 test "an old batch can't move the checkpoint back" {
-  publish_mill()
+  list(["mill"])
   outcome = {
     first = pull()
     Council.publish("mill", :withdrawn, minute(2))
@@ -193,14 +184,13 @@ test "an old batch can't move the checkpoint back" {
 }
 
 test "a pull is refused if another sync moved the checkpoint during its download" {
-  publish_mill()
-  _ = sync()
+  list_and_sync(["mill"])
   Store.load.answer_next(:empty)
   expect sync() fails :busy
 }
 
 test "a save that fails leaves the checkpoint where it was" {
-  publish_mill()
+  list(["mill"])
   Store.save.answer_next(each(:failed("the disk is full"), :timed_out, :canceled, :malformed))
   expect sync() fails :not_confirmed(_)
   expect load() == Book.new()
@@ -228,7 +218,7 @@ ForgetfulStore is Store {
 }
 
 test "a store that can't be read isn't taken for an empty one" {
-  publish_mill()
+  list(["mill"])
   Store.load.answer_next(each(:failed("damaged"), :timed_out, :canceled, :malformed))
   expect sync() fails :not_loaded(_)
   expect Store.save never called
@@ -236,17 +226,16 @@ test "a store that can't be read isn't taken for an empty one" {
 
 // The council cut the price at minute 2, and the agency raised it at minute 3, before it synced.
 fn set_up_clash() {
-  publish_mill()
-  _ = sync()
-  Council.publish("mill", :repriced(380), minute(2))
-  edit_listing("mill", :price(420), minute(3))
+  list_and_sync(["mill"])
+  Council.publish("mill", :repriced(380_000), minute(2))
+  edit_listing("mill", :price(420_000), minute(3))
 }
 
 test "a newer edit is kept, and reported until the conflict is dismissed" {
   set_up_clash()
   conflict = Conflict {
-    record: Record { sequence: 2, listing_id: "mill", at: minute(2), change: :repriced(380) },
-    local: Edit { value: :price(420), at: minute(3) },
+    record: Record { sequence: 2, listing_id: "mill", at: minute(2), change: :repriced(380_000) },
+    local: Edit { value: :price(420_000), at: minute(3) },
     outcome: :edit_kept,
   }
 
@@ -255,24 +244,24 @@ test "a newer edit is kept, and reported until the conflict is dismissed" {
 
   dismiss([:conflict(conflict)])
   expect sync().notices.is_empty()
-  expect load().checkpoint == 2 and load().listing("mill")?.price == 420
+  expect load().checkpoint == 2 and load().listing("mill")?.price == 420_000
 }
 
 test "an edit that gave way is reported in the saved book, after the earlier notices" {
   set_up_clash()
   earlier = sync().notices
-  Council.publish("mill", :repriced(370), minute(4))
-  Council.publish("mill", :repriced(360), minute(5))
+  Council.publish("mill", :repriced(370_000), minute(4))
+  Council.publish("mill", :repriced(360_000), minute(5))
   report = sync()
 
   replaced = Conflict {
-    record: Record { sequence: 3, listing_id: "mill", at: minute(4), change: :repriced(370) },
-    local: Edit { value: :price(420), at: minute(3) },
+    record: Record { sequence: 3, listing_id: "mill", at: minute(4), change: :repriced(370_000) },
+    local: Edit { value: :price(420_000), at: minute(3) },
     outcome: :edit_replaced,
   }
 
   expect earlier.size == 1 and report.notices == earlier + [Notice.conflict(replaced)]
-  expect load().notices == report.notices and load().listing("mill")?.price == 360
+  expect load().notices == report.notices and load().listing("mill")?.price == 360_000
 }
 
 test "dismissing what was seen keeps a conflict that came later" {
@@ -292,20 +281,21 @@ test "the agency can take the council's side of a conflict" {
   set_up_clash()
   _ = sync()
   drop_edit("mill", :price)
-  expect load().listing("mill")?.price == 380
+  expect load().listing("mill")?.price == 380_000
 }
 
 test "dropping an edit leaves the other edits and the conflict" {
   set_up_clash()
-  Council.publish("quay", :listed(Offer { address: "2 Quay Street", price: 700 }), minute(1))
+  list(["quay"])
   notices = sync().notices
   edit_listing("mill", :address("The Old Mill"), minute(4))
-  edit_listing("quay", :price(720), minute(4))
+  edit_listing("quay", :price(720_000), minute(4))
 
   drop_edit("mill", :price)
   book = load()
-  expect book.listing("mill") == Listing { address: "The Old Mill", price: 380, status: :for_sale }
-  expect book.listing("quay")?.price == 720
+  expect book.listing("mill")
+    == Listing { address: "The Old Mill", price: 380_000, status: :for_sale }
+  expect book.listing("quay")?.price == 720_000
   expect notices.size == 1 and book.notices == notices
 }
 
@@ -319,20 +309,20 @@ test "a batch can't overwrite an edit that was made after its pull" {
   set_up_clash()
   outcome = {
     batch = pull()
-    edit_listing("mill", :price(430), minute(4)) catch _ { panic("the edit should be saved") }
+    edit_listing("mill", :price(430_000), minute(4)) catch _ { panic("the edit should be saved") }
     batch.commit().stop.text() catch e { e.text() }
   }
 
   expect outcome == StoreError.busy.text()
   expect load().checkpoint == 1
-  expect sync().notices.size == 1 and load().listing("mill")?.price == 430
+  expect sync().notices.size == 1 and load().listing("mill")?.price == 430_000
 }
 
 test "an edit that's made during a download is part of the batch" {
   set_up_clash()
   with Council = EditingCouncil {} {
     expect sync().notices is [:conflict(Conflict { local: Edit { value: :price(price), .. }, .. })]
-      and price == 430
+      and price == 430_000
   }
 }
 
@@ -341,7 +331,7 @@ type EditingCouncil {}
 
 EditingCouncil is Council {
   fn records_after(self, checkpoint: Checkpoint) -> Council.records_after {
-    edit_listing("mill", :price(430), minute(4)) catch _ { panic("the edit should be saved") }
+    edit_listing("mill", :price(430_000), minute(4)) catch _ { panic("the edit should be saved") }
     Council.records_after(checkpoint)
   }
 }

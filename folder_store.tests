@@ -1,18 +1,12 @@
 import sim
 import system { FakeDisk }
 import tasks
-import time
-import ./councilfeed { Council, Inbox, LastChange, LateEdit, Offer, StandInCouncil }
+import ./councilfeed { Council, Inbox, LastChange, LateEdit, StandInCouncil }
+import ./tests/helpers { at, list, minute, send_outcomes, type_in }
 
 with Council, Inbox = StandInCouncil.new(), Fs, Disk, FileInfo, FileControl = FakeDisk.new()
 
 fn new_store() -> FolderStore { FolderStore { folder: grants.writable("agency") } }
-
-fn minute(n: Size) -> Moment { Moment.epoch() + 1m * n }
-
-fn publish_house(listing_id: Str) {
-  Council.publish(listing_id, :listed(Offer { address: "1 Mill Lane", price: 400 }), minute(1))
-}
 
 // Each of these opens the store anew, as another process would.
 fn sync() -> councilfeed.Report {
@@ -23,74 +17,69 @@ fn load() -> Book {
   with Store = new_store() { councilfeed.load() }
 }
 
-fn raise_price(listing_id: Str, at: Moment) {
-  with Store = new_store() { councilfeed.edit_listing(listing_id, :price(420), at) }
+fn raise_price(listing_id: Str, edited: Moment) {
+  with Store = new_store() {
+    councilfeed.edit_listing(listing_id, :price(420_000), edited)
+  }
 }
 
 test "the checkpoint, the edits and the conflicts outlast a power cut" {
-  publish_house("mill")
+  list(["mill"])
   expect load() == Book.new()
   _ = sync()
   raise_price("mill", minute(2) + 2us)
-  Council.publish("mill", :repriced(380), minute(2) + 1us)
+  Council.publish("mill", :repriced(380_000), minute(2) + 1us)
   report = sync()
 
   Disk.restart(each(0..9))
   book = load()
-  expect book.checkpoint == 2 and book.listing("mill")?.price == 420
+  expect book.checkpoint == 2 and book.listing("mill")?.price == 420_000
   expect book.notices.size == 1 and book.notices == report.notices
 }
 
 test "a late edit is refused after a restart, and leaves the file as it was" {
-  publish_house("mill")
-  Council.publish("mill", :sold(375), minute(2) + 1us)
+  list(["mill"])
+  Council.publish("mill", :sold(375_000), minute(2) + 1us)
   _ = sync()
   Disk.restart(0)
   saved = copy Fs.files["agency/book.json"]
 
   with Store = new_store() {
-    expect councilfeed.edit_listing("mill", :status(:for_sale), minute(2)) fails LateEdit(refusal)
-      and refusal.last_change
-        == LastChange { sequence: 2, at: minute(2) + 1us, value: :status(:sold(375)) }
+    expect councilfeed.edit_listing("mill", :status(:for_sale), minute(2)) fails LateEdit(found)
+      and found.last_change
+        == LastChange { sequence: 2, at: minute(2) + 1us, value: :status(:sold(375_000)) }
   }
 
   expect Fs.files["agency/book.json"] == saved
 }
 
-fn send_outcomes() -> List<councilfeed.SendOutcome> {
-  with Store = new_store() { councilfeed.send().listings.map(report => report.outcome) }
-}
-
 test "a refusal outlasts a restart, reads as one line, and still holds its listing" {
-  at = time.parse("2027-01-04T09:00:00Z") else panic("that's a time")
-  Council.publish("mill", :listed(Offer { address: "1 Mill Lane", price: 400_000 }), at)
-  Council.publish("quay", :listed(Offer { address: "2 Quay Street", price: 700_000 }), at)
+  list(["mill", "quay"])
   _ = sync()
   with Store = new_store() {
-    councilfeed.edit_listing("mill", :price(420_000), at + 1h)
-    councilfeed.edit_listing("quay", :price(690_000), at + 1h)
+    type_in("mill", :price(420_000))
+    type_in("quay", :price(690_000))
   }
 
-  Council.date = at + 3h
   Council.refuse("mill", "not\nyours")
-  expect send_outcomes() == [:refused("not\nyours"), :accepted(3)]
+  with Store = new_store() {
+    expect send_outcomes() == [("mill", :refused("not\nyours")), ("quay", :accepted(3))]
+  }
 
   Disk.restart(each(0..9))
   expect sync().notices.map(notice => "{notice}")
     == [`the council refused our changes to mill: not\nyours`]
   expect load().listing("mill")?.price == 420_000
-  expect send_outcomes() == [:held]
+  with Store = new_store() { expect send_outcomes() == [("mill", :held)] }
 }
 
 test "sent values that we dropped are reported when they return after a restart" {
-  at = time.parse("2027-01-04T09:00:00Z") else panic("that's a time")
-  Council.publish("mill", :listed(Offer { address: "1 Mill Lane", price: 400_000 }), at)
-  Council.date = at + 65m
+  list(["mill"])
   _ = sync()
   with Store = new_store() {
-    councilfeed.edit_listing("mill", :address("1a Mill Lane"), at + 1h)
-    councilfeed.edit_listing("mill", :price(42_000), at + 1h)
-    expect send_outcomes() == [:accepted(2)]
+    type_in("mill", :address("1a Mill Lane"))
+    type_in("mill", :price(42_000))
+    expect send_outcomes() == [("mill", :accepted(2))]
     councilfeed.drop_edit("mill", :address)
     councilfeed.drop_edit("mill", :price)
   }
@@ -108,9 +97,9 @@ test "sent values that we dropped are reported when they return after a restart"
 }
 
 test "a book that was saved without last changes loses nothing, and learns each as it comes" {
-  edits = `[{"value":{"price":420.00},"at":"1970-01-01T00:03:00Z"}]`
-  record = `{"sequence":2,"listing_id":"barn","at":"1970-01-01T00:01:00Z","change":"withdrawn"}`
-  council = `{"address":"1 Mill Lane","price":400.00,"status":"for_sale"}`
+  edits = `[{"value":{"price":420000.00},"at":"2027-01-04T09:03:00Z"}]`
+  record = `{"sequence":2,"listing_id":"barn","at":"2027-01-04T09:01:00Z","change":"withdrawn"}`
+  council = `{"address":"1 Mill Lane","price":400000.00,"status":"for_sale"}`
   Fs.files["agency/book.json"] = concat([
     `{"revision":3,"checkpoint":2,"notices":[{"unknown_listing":`,
     record,
@@ -124,10 +113,12 @@ test "a book that was saved without last changes loses nothing, and learns each 
 
   earlier = load()
   expect earlier.checkpoint == 2 and earlier.notices is [:unknown_listing(_)]
-  expect earlier.edits("mill") is [local] and local.value == :price(420) and local.at == minute(3)
-  expect earlier.council_listing("mill")?.price == 400
+  expect earlier.edits("mill") is [local]
+    and local.value == :price(420_000)
+    and local.at == minute(3)
+  expect earlier.council_listing("mill")?.price == 400_000
 
-  publish_house("mill")
+  list(["mill"])
   Council.publish("barn", :withdrawn, minute(1))
   Council.publish("mill", :withdrawn, minute(5))
   _ = sync()
@@ -142,11 +133,9 @@ const book_with_quiet_conflicts = `{"revision":4,"checkpoint":4,"notices":[{"con
 
 test "conflicts that were saved over quiet records stay until they're dismissed" {
   Fs.files["agency/book.json"] = copy book_with_quiet_conflicts.bytes
-  at = time.parse("2027-01-04T09:00:00Z") else panic("that's a time")
-  Council.publish("mill", :listed(Offer { address: "1 Mill Lane", price: 400_000 }), at)
-  Council.publish("quay", :listed(Offer { address: "2 Quay Street", price: 700_000 }), at)
-  Council.publish("mill", :repriced(420_000), at + 59m)
-  Council.publish("mill", :withdrawn, at + 59m)
+  list(["mill", "quay"])
+  Council.publish("mill", :repriced(420_000), at("09:59"))
+  Council.publish("mill", :withdrawn, at("09:59"))
 
   notices = load().notices
   expect notices.map(notice => "{notice}") == [
@@ -156,7 +145,7 @@ test "conflicts that were saved over quiet records stay until they're dismissed"
 
   expect sync().notices == notices
 
-  Council.publish("mill", :withdrawn, at + 2h)
+  Council.publish("mill", :withdrawn, at("11:00"))
   expect sync().checkpoint == 5 and load().notices == notices
 
   with Store = new_store() { councilfeed.dismiss(notices) }
@@ -169,7 +158,7 @@ test "a book that remembers no value is saved as it was before values were remem
 }
 
 test "a damaged file is neither read as empty nor overwritten" {
-  publish_house("mill")
+  list(["mill"])
   damaged = each("", `{"revision": 1, "checkpoint": 1`, `{"revision": 1}`)
   Fs.files["agency/book.json"] = copy damaged.bytes
   expect sync() fails :not_loaded(_)
@@ -177,7 +166,7 @@ test "a damaged file is neither read as empty nor overwritten" {
 }
 
 test "a file whose revision has no next one is refused as damaged" {
-  publish_house("mill")
+  list(["mill"])
   damaged = `{"revision": 9223372036854775807, "checkpoint": 0, "notices": [], "entries": {}}`
   Fs.files["agency/book.json"] = copy damaged.bytes
   expect sync() fails :not_loaded(_)
@@ -185,7 +174,7 @@ test "a file whose revision has no next one is refused as damaged" {
 }
 
 test "a file from a newer version isn't read, since a save would erase what it added" {
-  publish_house("mill")
+  list(["mill"])
   _ = sync()
   saved = Fs.files["agency/book.json"].utf8_lossy()
   Fs.files["agency/book.json"] = saved.replace(`"edits"`, `"photos":[],"edits"`).into_bytes()
@@ -193,14 +182,14 @@ test "a file from a newer version isn't read, since a save would erase what it a
 }
 
 test "a file that may not be read isn't taken for a missing one" {
-  publish_house("mill")
+  list(["mill"])
   _ = sync()
   Fs.denied = ["agency/book.json"]
   expect load() fails :not_loaded(_)
 }
 
 test "a book that can't be made durable isn't shown" {
-  publish_house("mill")
+  list(["mill"])
   _ = sync()
   Fs.failing_syncs = 1
   expect load() fails :not_loaded(_)
@@ -208,7 +197,7 @@ test "a book that can't be made durable isn't shown" {
 }
 
 test "only the next revision is saved" {
-  publish_house("mill")
+  list(["mill"])
   _ = sync()
   first = load()
   raise_price("mill", minute(2))
@@ -230,7 +219,7 @@ test "the revision that a save tests is the one in the file" (book: Book) {
 }
 
 test "a file that was damaged after the load isn't overwritten" {
-  publish_house("mill")
+  list(["mill"])
   _ = sync()
   book = load()
   Fs.files["agency/book.json"] = []
@@ -239,9 +228,9 @@ test "a file that was damaged after the load isn't overwritten" {
 }
 
 test "a full disk leaves the last book in place" {
-  publish_house("mill")
+  list(["mill"])
   _ = sync()
-  publish_house("quay")
+  list(["quay"])
   Fs.free_bytes = 20
   expect sync() fails :not_confirmed(_)
   expect load().checkpoint == 1 and load().listing_ids() == ["mill"]
@@ -249,9 +238,9 @@ test "a full disk leaves the last book in place" {
 
 test "whatever fails, the file's listings match its checkpoint" {
   houses: List<Text> = ["mill", "quay", "barn"]
-  publish_house(houses[0])
+  list(houses[..1])
   _ = sync()
-  for house in houses[1..] { publish_house(house) }
+  list(houses[1..])
   Council.page_size = 1
 
   confirmed = simulate(() => sim.with_crashes(() => sync().checkpoint catch _ { 1 }))
@@ -263,7 +252,7 @@ test "whatever fails, the file's listings match its checkpoint" {
 
 test "processes that share the folder don't overwrite each other" {
   houses: List<Text> = ["mill", "quay", "barn"]
-  for house in houses { publish_house(house) }
+  list(houses)
   _ = sync()
 
   confirmed = simulate(only: [], () => tasks.map(houses, house => {
@@ -272,11 +261,11 @@ test "processes that share the folder don't overwrite each other" {
   }))
 
   expect confirmed.has(true)
-  expect houses.map(house => load().listing(house)?.price == 420) == confirmed
+  expect houses.map(house => load().listing(house)?.price == 420_000) == confirmed
 }
 
 test "sends that share the folder with an edit save their refusal once, and keep the edit" {
-  for house in ["mill", "quay"] { publish_house(house) }
+  list(["mill", "quay"])
   _ = sync()
   raise_price("mill", minute(2))
   Council.refuse("mill", "not yours")
@@ -291,5 +280,5 @@ test "sends that share the folder with an edit save their refusal once, and keep
   }))
 
   expect confirmed[1] and confirmed[2] and load().notices is [:refusal(_)]
-  expect (load().listing("quay")?.price == 420) == confirmed[0]
+  expect (load().listing("quay")?.price == 420_000) == confirmed[0]
 }

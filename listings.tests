@@ -1,7 +1,7 @@
-fn minute(n: u8) -> Moment { Moment.epoch() + 1m * Int(n) }
+import ./tests/helpers { listed, minute }
 
 fn cottage() -> Entry {
-  change = Change.listed(Offer { address: "1 Mill Lane", price: 400 })
+  change = listed("1 Mill Lane", 400)
   record = Record { sequence: 1, listing_id: "a", at: minute(0), change }
   Entry.listed_by(record) else panic("that's a new listing")
 }
@@ -36,7 +36,7 @@ test "only a new listing puts a withdrawn one back on the market" {
   _ = entry.receive(:repriced(350), 2)
   expect entry.listing().status == :withdrawn
 
-  _ = entry.receive(:listed(Offer { address: "1a Mill Lane", price: 300 }), 3)
+  _ = entry.receive(listed("1a Mill Lane", 300), 3)
   expect entry.listing() == Listing { address: "1a Mill Lane", price: 300, status: :for_sale }
 }
 
@@ -59,7 +59,7 @@ test price_and_conflicts {
 test "a new listing meets each edit by itself" {
   var entry = edited_cottage()
   entry.add_edit(Edit { value: :status(:withdrawn), at: minute(2) })
-  outcomes = entry.receive(:listed(Offer { address: "1a Mill Lane", price: 300 }), 5)
+  outcomes = entry.receive(listed("1a Mill Lane", 300), 5)
   expect outcomes == [:edit_kept, :edit_replaced]
   expect entry.listing() == Listing { address: "1a Mill Lane", price: 500, status: :for_sale }
 }
@@ -99,8 +99,6 @@ fn sent_for(status: Status, values: [Value]) -> List<Change> {
   changes_to_send(council, shown)
 }
 
-fn listed(address: Str, price: Price) -> Change { :listed(Offer { address, price }) }
-
 test sent_for {
   :for_sale, [:price(400)]                                      => []
   :for_sale, [:price(420)]                                      => [:repriced(420)]
@@ -129,7 +127,7 @@ test wording {
 }
 
 test "a conflict with a new listing names both addresses" {
-  change = Change.listed(Offer { address: "1 Mill Lane", price: 400 })
+  change = listed("1 Mill Lane", 400)
   expect wording(:address("The Mill"), change, :edit_replaced)
     == "conflict on mill: our address The Mill gave way to record 2 (1 Mill Lane listed at 400.00)"
 }

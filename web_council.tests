@@ -1,6 +1,6 @@
-import time
 import web
 import ./councilfeed { Change, Offer, Record }
+import ./tests/helpers { at }
 
 const page_json = """
   \{"latest": 9, "records": [
@@ -21,13 +21,12 @@ fn ask(reply: web.SendResult) -> Council.records_after {
 }
 
 test "each kind of record is read from the council's JSON" {
-  at = time.parse("2027-01-04T09:00:00Z") else panic("that's a time")
   offer = Offer { address: "1 Mill Lane", price: 400_000 }
   records = [
-    Record { sequence: 4, listing_id: "mill", at, change: :listed(offer) },
-    Record { sequence: 5, listing_id: "mill", at, change: :repriced(389_999.99) },
-    Record { sequence: 6, listing_id: "mill", at, change: :withdrawn },
-    Record { sequence: 7, listing_id: "mill", at, change: :sold(375_000) },
+    Record { sequence: 4, listing_id: "mill", at: at("09:00"), change: :listed(offer) },
+    Record { sequence: 5, listing_id: "mill", at: at("09:00"), change: :repriced(389_999.99) },
+    Record { sequence: 6, listing_id: "mill", at: at("09:00"), change: :withdrawn },
+    Record { sequence: 7, listing_id: "mill", at: at("09:00"), change: :sold(375_000) },
   ]
 
   expect ask(web.reply(200, page_json)) == :page(Page { latest: 9, records })
@@ -35,8 +34,7 @@ test "each kind of record is read from the council's JSON" {
 
 test "a record's time is read to the microsecond" {
   body = page_json.replace("10:00:00+01:00", each("09:00:00.000002Z", "09:00:00.000002100Z"))
-  at = time.parse("2027-01-04T09:00:00Z") else panic("that's a time")
-  expect ask(web.reply(200, body)) is :page(page) and page.records[0].at == at + 2us
+  expect ask(web.reply(200, body)) is :page(page) and page.records[0].at == at("09:00") + 2us
 }
 
 test "an error isn't taken for an empty page" {

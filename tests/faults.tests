@@ -1,19 +1,18 @@
 // The rules have to hold whatever fails, and whoever else is using the book.
 
-import councilfeed { Book, Change, Council, Offer, Store }
+import councilfeed { Book, Change, Council, Store }
 import sim
 import tasks
+import ./helpers { listed, minute }
 
 with councilfeed
 
 const record_count = 5
 
-fn minute(n: Size) -> Moment { Moment.epoch() + 1m * n }
-
 // Record n lists the house "n", so a book's ids show which records it has applied.
 fn publish_houses() {
   for n in 1..=record_count {
-    Council.publish("{n}", :listed(Offer { address: "{n} High Street", price: 100 }), minute(n))
+    Council.publish("{n}", listed("{n} High Street", 100), minute(n))
   }
 
   Council.page_size = 2

@@ -15,7 +15,7 @@ pub fn minute(n: Size) -> Moment { at("09:00") + 1m * n }
 
 pub fn listed(address: Str, price: Price) -> Change { :listed(Offer { address, price }) }
 
-pub fn first_listing(listing_id: Str) -> Change {
+fn first_listing(listing_id: Str) -> Change {
   match listing_id {
     "mill" => listed("1 Mill Lane", 400_000)
     "quay" => listed("2 Quay Street", 700_000)
@@ -24,12 +24,12 @@ pub fn first_listing(listing_id: Str) -> Change {
 }
 
 // Has the council publish each house's first listing.
-pub fn list(listing_ids: [Str]) {
+pub fn list(listing_ids: [Text]) {
   for id in listing_ids { Council.publish(id, first_listing(id), at("09:00")) }
   Council.date = at("10:05")
 }
 
-pub fn list_and_sync(listing_ids: [Str]) {
+pub fn list_and_sync(listing_ids: [Text]) {
   list(listing_ids)
   _ = councilfeed.sync()
 }

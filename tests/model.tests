@@ -4,6 +4,7 @@ import councilfeed {
   Change, Council, Edit, Field, LastChange, LateEdit, ListingReport, Notice, Offer, Order,
   OutdatedEdit, Outcome, Price, SendOutcome, Value,
 }
+import ./helpers { minute }
 
 with councilfeed
 
@@ -30,8 +31,6 @@ type Step =
 
 // What goes wrong in a send.
 type Trouble = nothing | refuses(House) | loses_answer | outage
-
-fn moment(minute: Minute) -> Moment { Moment.epoch() + 1m * minute }
 
 fn price_of(amount: Amount) -> Price {
   if amount == 1 { 100 } else { 200 }
@@ -90,9 +89,9 @@ fn Model.knows(self, house: House) -> Bool { @council.has((house, :price)) }
 fn Model.last_change(self, house: House, field: Field) -> (Int, Minute, Value)? {
   if not @knows(house) { return none }
   for number in reverse 1..=@checkpoint {
-    (about, change, minute) = @feed[number - 1]
+    (about, change, when) = @feed[number - 1]
     if about == house and Map.of_pairs(values_set_by(change)).get(field) is some(value) {
-      return (number, minute, value)
+      return (number, when, value)
     }
   }
 
@@ -134,11 +133,11 @@ fn Model.take_back(edit self, house: House, field: Field) {
 
 fn Model.sync(edit self) {
   while @checkpoint < @feed.size and not @held_back.has(@checkpoint + 1) {
-    (house, change, minute) = copy @feed[@checkpoint]
+    (house, change, when) = copy @feed[@checkpoint]
     @checkpoint += 1
     if @knows(house) or change is :listed(_) {
       earlier = @listing(house)
-      conflicts = Field.all.filter_map(field => @receive(house, field, change, minute))
+      conflicts = Field.all.filter_map(field => @receive(house, field, change, when))
       is_quiet = @listing(house) == earlier
       for (mine, outcome) in conflicts {
         // Rule 4 in NOTES.md holds for a quiet record too.
@@ -166,13 +165,13 @@ fn Model.receive(
   house: House,
   field: Field,
   change: Change,
-  minute: Minute,
+  when: Minute,
 ) -> (Value, Outcome)? {
   key = (house, field)
   var conflict: (Value, Outcome)? = none
   incoming = Map.of_pairs(values_set_by(change)).get(field).map(value => copy value)
   if @edits.get(key) is some((mine, edited)) and incoming != mine {
-    if edited >= minute {
+    if edited >= when {
       conflict = (mine, if incoming is none { :both_apply } else { :edit_kept })
     } else if incoming is not none {
       if @council.get(key) != mine { conflict = (mine, :edit_replaced) }
@@ -211,7 +210,7 @@ fn Model.changes_for(self, house: House) -> List<Change> {
   changes
 }
 
-fn Model.send(edit self, minute: Minute, trouble: Trouble) -> List<ListingReport> {
+fn Model.send(edit self, when: Minute, trouble: Trouble) -> List<ListingReport> {
   if trouble is :loses_answer { @loses_answer = true }
 
   var reports = List<ListingReport>()
@@ -225,7 +224,7 @@ fn Model.send(edit self, minute: Minute, trouble: Trouble) -> List<ListingReport
     } else if reports.any(report => report.outcome is :unconfirmed(_)) {
       ([], :not_tried)
     } else {
-      (changes, @request(house, changes, minute, trouble))
+      (changes, @request(house, changes, when, trouble))
     }
 
     reports.push(ListingReport { listing_id: house.name, changes: sent, outcome })
@@ -238,7 +237,7 @@ fn Model.request(
   edit self,
   house: House,
   changes: [Change],
-  minute: Minute,
+  when: Minute,
   trouble: Trouble,
 ) -> SendOutcome {
   if trouble is :outage { return :unconfirmed("the council is down") }
@@ -248,19 +247,19 @@ fn Model.request(
     return :refused("not yours")
   }
 
-  for change in changes { @feed.push((house, change, minute)) }
+  for change in changes { @feed.push((house, change, when)) }
   if replace(edit @loses_answer, false) { return :unconfirmed("the answer was lost") }
   :accepted(@feed.size)
 }
 
 fn take_step(edit model: Model, step: Step) {
   match step {
-    :publish(house, news, minute) => {
-      Council.publish(house.name, change_of(news), moment(minute))
-      model.feed.push((house, change_of(news), minute))
+    :publish(house, news, when) => {
+      Council.publish(house.name, change_of(news), minute(when))
+      model.feed.push((house, change_of(news), when))
     }
-    :type_in(house, typed, minute) => if model.knows(house) {
-      type_in(edit model, house, typed, minute)
+    :type_in(house, typed, when) => if model.knows(house) {
+      edit_in_both(edit model, house, typed, when)
     }
     :revert(house, field) => if model.knows(house) {
       councilfeed.drop_edit(house.name, field)
@@ -297,12 +296,12 @@ fn take_step(edit model: Model, step: Step) {
       )
       model.notices.retain(((notice, _)) => not notice.starts_with("{number} "))
     }
-    :send(minute, trouble) => send(edit model, minute, trouble)
+    :send(when, trouble) => send_in_both(edit model, when, trouble)
   }
 }
 
-fn send(edit model: Model, minute: Minute, trouble: Trouble) {
-  Council.date = moment(minute)
+fn send_in_both(edit model: Model, when: Minute, trouble: Trouble) {
+  Council.date = minute(when)
   match trouble {
     :nothing => {}
     :refuses(house) => Council.refuse(house.name, "not yours")
@@ -312,43 +311,43 @@ fn send(edit model: Model, minute: Minute, trouble: Trouble) {
 
   earlier = councilfeed.load()
   report = councilfeed.send()
-  expect report.listings == model.send(minute, trouble) and report.save_error is none
+  expect report.listings == model.send(when, trouble) and report.save_error is none
   expect (councilfeed.load() != earlier) == report.listings.any(sent => sent.outcome is :refused(_))
 
   Council.come_back()
   for house in House.all { Council.allow(house.name) }
 }
 
-fn type_in(edit model: Model, house: House, typed: Typed, minute: Minute) {
+fn edit_in_both(edit model: Model, house: House, typed: Typed, when: Minute) {
   (field, value) = value_of(typed)
   (sequence, changed, theirs) =
     model.last_change(house, field) else panic("a listing sets each field")
-  if changed > minute and theirs != value {
+  if changed > when and theirs != value {
     earlier = councilfeed.load()
-    expect councilfeed.edit_listing(house.name, value, moment(minute)) fails LateEdit(refusal)
-      and refusal == LateEdit {
+    expect councilfeed.edit_listing(house.name, value, minute(when)) fails LateEdit(found)
+      and found == LateEdit {
         listing_id: house.name,
-        last_change: LastChange { sequence, at: moment(changed), value: theirs },
+        last_change: LastChange { sequence, at: minute(changed), value: theirs },
       }
 
     expect councilfeed.load() == earlier
-  } else if model.edits.get((house, field)) is some((mine, edited)) and edited > minute {
+  } else if model.edits.get((house, field)) is some((mine, edited)) and edited > when {
     if mine == value {
-      return councilfeed.edit_listing(house.name, value, moment(minute))
+      return councilfeed.edit_listing(house.name, value, minute(when))
     }
 
     earlier = councilfeed.load()
-    expect councilfeed.edit_listing(house.name, value, moment(minute)) fails OutdatedEdit(refusal)
-      and refusal == OutdatedEdit {
+    expect councilfeed.edit_listing(house.name, value, minute(when)) fails OutdatedEdit(found)
+      and found == OutdatedEdit {
         listing_id: house.name,
-        newer_edit: Edit { value: mine, at: moment(edited) },
+        newer_edit: Edit { value: mine, at: minute(edited) },
       }
 
     expect councilfeed.load() == earlier
   } else {
-    councilfeed.edit_listing(house.name, value, moment(minute))
+    councilfeed.edit_listing(house.name, value, minute(when))
     model.take_back(house, field)
-    model.edits[(house, field)] = (value, minute)
+    model.edits[(house, field)] = (value, when)
   }
 }
 
@@ -374,7 +373,7 @@ fn expect_same(model: Model) {
       // Whichever came first, a change is only hidden by an edit that's at least as new.
       if model.last_change(house, field) is some((_, changed, value)) and shown != value {
         expect book.edits(house.name)
-          .any(local => local.value == shown and local.at >= moment(changed))
+          .any(local => local.value == shown and local.at >= minute(changed))
       }
     }
   }
@@ -436,7 +435,7 @@ test "second thoughts about what was sent agree with the plain model too" (
     steps += [Step.type_in(:mill, typed, 1), :send(dated, :nothing)]
     for thought in thoughts {
       steps.push(match thought {
-        :type_in(correction, minute) => :type_in(:mill, correction, minute)
+        :type_in(correction, when) => :type_in(:mill, correction, when)
         :revert(field) => :revert(:mill, field)
       })
     }
