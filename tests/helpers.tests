@@ -60,3 +60,6 @@ pub fn publish_withdrawals(count: Size) {
 }
 
 pub fn numbers(records: [Record]) -> List<Int> { records.map(record => Int(record.sequence)) }
+
+// A version that kept no last changes saved this, after record 2 had sold mill at 11:00.
+pub const old_book = `{"revision":1,"checkpoint":2,"notices":[],"entries":{"mill":{"council":{"address":"1 Mill Lane","price":400000.00,"status":{"sold":375000.00}},"edits":[]}}}`

@@ -6,7 +6,7 @@ import councilfeed {
   load, sync,
 }
 import json
-import ./helpers { at, list, list_and_sync, type_in }
+import ./helpers { at, list, list_and_sync, old_book, type_in }
 
 with councilfeed
 
@@ -83,8 +83,6 @@ test "the last change has the highest number, and needn't have the latest time" 
   type_in("mill", :price(420_000), "10:00")
   expect load().listing("mill")?.price == 420_000
 }
-
-const old_book = `{"revision":1,"checkpoint":2,"notices":[],"entries":{"mill":{"council":{"address":"1 Mill Lane","price":400000.00,"status":{"sold":375000.00}},"edits":[]}}}`
 
 test "in a book without last changes, no edit is late until the council next sets its field" {
   list(["mill"])

@@ -1,7 +1,7 @@
 // Values that we took back, and that a record then gives their field.
 
-import councilfeed { Council, Value, drop_edit, load, sync }
-import ./helpers { at, list_and_sync, listed, send_outcomes, sync_notices, type_in }
+import councilfeed { Council, Edit, OutdatedEdit, Value, drop_edit, load, sync }
+import ./helpers { at, list_and_sync, listed, pending, send_outcomes, sync_notices, type_in }
 
 with councilfeed
 
@@ -116,4 +116,40 @@ test "a conflict with another field's edit comes first, and doesn't stand in for
     "conflict on mill: our status withdrawn was set without knowing of record 2 (repriced to 42000.00)",
     mistake_notice,
   ]
+}
+
+test "a returned value is only reported once its record is applied and committed" {
+  list_and_sync(["mill"])
+  type_in("mill", :status(:withdrawn))
+  expect send_outcomes() == [("mill", :accepted(2))]
+  drop_edit("mill", :status)
+
+  Council.hold_back(2)
+  report = sync()
+  expect report.stop == :gap(2) and report.notices.is_empty()
+
+  Council.release(2)
+  batch = councilfeed.pull()
+  previewed = batch.report.notices.size
+  batch.cancel()
+  expect previewed == 1 and load().notices.is_empty()
+  expect sync_notices() == ["record 2 gave mill the status withdrawn, which we had taken back"]
+}
+
+test "an outdated edit was never saved, so its value isn't taken back" {
+  list_and_sync(["mill"])
+  type_in("mill", :price(420_000), "12:00")
+  expect type_in("mill", :price(410_000), "11:00") fails OutdatedEdit(_)
+  drop_edit("mill", :price)
+  Council.publish("mill", :repriced(410_000), at("13:00"))
+  expect sync_notices().is_empty() and load().listing("mill")?.price == 410_000
+}
+
+test "a value that we typed in twice and sent comes back with no notice" {
+  list_and_sync(["mill"])
+  type_in("mill", :price(420_000))
+  type_in("mill", :price(420_000), "10:02")
+  expect send_outcomes() == [("mill", :accepted(2))]
+  expect sync_notices().is_empty() and pending().is_empty()
+  expect load().edits("mill") == [Edit { value: :price(420_000), at: at("10:02") }]
 }
