@@ -378,6 +378,16 @@ pub spec fn Entry.is_quiet(self, record: Record) -> Bool {
   }
 }
 
+// Whether these are just the conflicts that are due between the record and the edits.
+spec fn Entry.has_exact_conflicts(self, record: Record, conflicts: [Conflict]) -> Bool {
+  every conflict: Conflict {
+    conflicts.has(conflict)
+      == (conflict.record == record
+        and @edits.has(conflict.local)
+        and conflict.is_due(@council, @is_quiet(record)))
+  }
+}
+
 // Whether the record makes the listing show this taken-back value, with no conflict over its field.
 // So the council had the value of any edit of that field, and the record overrules that edit.
 pub spec fn Entry.is_returned(self, value: Value, record: Record) -> Bool {
@@ -394,29 +404,10 @@ pub spec fn Entry.is_returned(self, value: Value, record: Record) -> Bool {
 // What a person has to be told about a record.
 pub data Findings { conflicts: List<Conflict>, returned_values: List<Value> }
 
-// Applies a record to the council's version.
+// Judges a record against the listing as it is, and then applies it. The steps claim just what the
+// rules say, and the claims here are about what must never happen.
 pub fn Entry.apply(edit self, record: Record) -> Findings {
-  claim changed(old @council, record.change) == @council
-  claim every field: Field {
-    @council.get(field) == (new_value(record.change, field) else (old @council).get(field))
-  }
-
-  claim every field: Field {
-    @last_change(field) == last_change_after((old self).last_change(field), record, field)
-  }
-
-  claim every local: Edit {
-    @edits.has(local) == ((old @edits).has(local) and not is_overruled_by(local, record))
-  }
-
-  spec is_quiet = (old self).is_quiet(record)
-  claim is_quiet == (@listing() == old @listing())
-  claim every conflict: Conflict {
-    result.conflicts.has(conflict)
-      == (conflict.record == record
-        and (old @edits).has(conflict.local)
-        and conflict.is_due(old @council, is_quiet))
-  }
+  claim (old self).is_quiet(record) == (@listing() == old @listing())
 
   // An edit that isn't older than the record stays. It's reported unless they say the same thing,
   // or the record is quiet and leaves its field alone.
@@ -424,7 +415,7 @@ pub fn Entry.apply(edit self, record: Record) -> Findings {
     if local.at >= record.at {
       @edits.has(local)
         and (new_value(record.change, local.value.field()) == local.value
-          or (is_quiet and new_value(record.change, local.value.field()) is none)
+          or ((old self).is_quiet(record) and new_value(record.change, local.value.field()) is none)
           or result.conflicts.any(
             conflict => conflict.record == record and conflict.local == local
           ))
@@ -447,15 +438,6 @@ pub fn Entry.apply(edit self, record: Record) -> Findings {
   // An edit never hides one of the record's values without a report.
   claim @listing().shows(record.change) or not result.conflicts.is_empty()
 
-  claim every value: Value {
-    result.returned_values.has(value) == (old self).is_returned(value, record)
-  }
-
-  claim every value: Value {
-    @taken_back.has(value)
-      == ((old @taken_back).has(value) and new_value(record.change, value.field()) is none)
-  }
-
   // Whatever the times and the edits are, a value that was taken back never reappears unreported.
   claim every value in old @taken_back {
     if @listing().has(value) and not (old @listing()).has(value) {
@@ -464,58 +446,75 @@ pub fn Entry.apply(edit self, record: Record) -> Findings {
     }
   }
 
-  shown = @listing()
+  conflicts = @conflicts_with(record)
+  returned_values = @values_returned_by(record, conflicts)
+  @update(record)
+  Findings { conflicts, returned_values }
+}
+
+fn Entry.conflicts_with(self, record: Record) -> List<Conflict> {
+  claim @has_exact_conflicts(record, result)
+
+  is_quiet = not Field.all.any(field => @will_show_change(record, field))
+  prove is_quiet == @is_quiet(record)
+
   var conflicts = List<Conflict>()
   for local in @edits {
-    if outcome_of(local, record, @council) is some(outcome) {
+    if outcome_of(local, record, @council, is_quiet) is some(outcome) {
       conflicts.push(Conflict { record, local, outcome })
     }
   }
 
-  prove every conflict: Conflict {
-    conflicts.has(conflict)
-      == (conflict.record == record
-        and @edits.has(conflict.local)
-        and conflict.is_due(@council, false))
+  conflicts
+}
+
+// If the record conflicts with a field's edit, that's all that's reported of the field.
+fn Entry.values_returned_by(self, record: Record, conflicts: [Conflict]) -> List<Value> {
+  proved require @has_exact_conflicts(record, conflicts)
+  claim every value: Value { result.has(value) == @is_returned(value, record) } by {
+    returns_unless_conflict(self, record, conflicts, value)
   }
 
-  // An edit that the council agrees with has to stay too. The next record may be dated earlier than
-  // the edit, and mustn't overwrite it.
-  @edits.retain(local => is_newer(local, record) or not disagrees(local, record))
+  values_given_by(record.change).filter(
+    value => @taken_back.has(value)
+      and @will_show_change(record, value.field())
+      and not conflicts.any(conflict => conflict.local.value.field() == value.field())
+  )
+}
 
+// Whether the field will show another value once the record has been applied.
+fn Entry.will_show_change(self, record: Record, field: Field) -> Bool {
+  if @edit_of(field) is some(local) { return gives_way(local, record) }
+  new_value(record.change, field) is some(value) and not @council.has(value)
+}
+
+// Makes the record's changes to the edits, the council's version and what's remembered of it.
+fn Entry.update(edit self, record: Record) {
+  claim changed(old @council, record.change) == @council
+  claim every field: Field {
+    @council.get(field) == (new_value(record.change, field) else (old @council).get(field))
+  }
+
+  claim every field: Field {
+    @last_change(field) == last_change_after((old self).last_change(field), record, field)
+  }
+
+  claim every local: Edit {
+    @edits.has(local) == ((old @edits).has(local) and not is_overruled_by(local, record))
+  }
+
+  claim every value: Value {
+    @taken_back.has(value)
+      == ((old @taken_back).has(value) and new_value(record.change, value.field()) is none)
+  }
+
+  @edits.retain(local => not gives_way(local, record))
   for field in Field.all {
     if new_value(record.change, field) is some(value) { @council.set(value) }
   }
 
   @stamps.add(record)
-  prove is_quiet == (@listing() == shown)
-
-  // A quiet record raises no conflict, except with an edit that hides it. Our next send would
-  // overwrite that record, which may be someone else's sale, so a person has to be told.
-  if @listing() == shown { conflicts.retain(conflict => conflict.outcome is :edit_kept) }
-
-  prove if shown.shows(record.change) { is_quiet }
-
-  prove every value: Value {
-    if new_value(record.change, value.field()) == value {
-      (old self).is_returned(value, record)
-        == (@taken_back.has(value)
-          and not shown.has(value)
-          and not conflicts.any(conflict => conflict.local.value.field() == value.field()))
-    }
-  } by {
-    returns_unless_conflict(old self, record, shown, conflicts, value)
-  }
-
-  // An edit that hides one of the record's values is a conflict, so the others are now shown.
-  returned_values = values_given_by(record.change).filter(
-    value => @taken_back.has(value)
-      and not shown.has(value)
-      and not conflicts.any(conflict => conflict.local.value.field() == value.field())
-  )
-
   @taken_back.retain(value => new_value(record.change, value.field()) is none)
-  Findings { conflicts, returned_values }
 }
 
 // Returns them in the order address, price, status.
@@ -530,18 +529,26 @@ fn values_given_by(change: Change) -> List<Value> {
 // A tie goes to the edit.
 fn is_newer(local: Edit, record: Record) -> Bool { local.at >= record.at }
 
-fn disagrees(local: Edit, record: Record) -> Bool {
-  new_value(record.change, local.value.field()) is some(value) and value != local.value
+// An edit that the council agrees with has to stay. The next record may be dated earlier than the
+// edit, and mustn't overwrite it.
+fn gives_way(local: Edit, record: Record) -> Bool {
+  not is_newer(local, record)
+    and new_value(record.change, local.value.field()) is some(value)
+    and value != local.value
 }
 
 // Returns none if there's no conflict. `council` is the council's version before the record.
-fn outcome_of(local: Edit, record: Record, council: Listing) -> Outcome? {
-  incoming = new_value(record.change, local.value.field())
-  if incoming == local.value { return none }
-  if is_newer(local, record) {
-    return if incoming is none { :both_apply } else { :edit_kept }
+fn outcome_of(local: Edit, record: Record, council: Listing, is_quiet: Bool) -> Outcome? {
+  incoming = new_value(record.change, local.value.field()) else {
+    return if is_newer(local, record) and not is_quiet { :both_apply } else { none }
   }
 
+  if incoming == local.value { return none }
+
+  // This is a conflict even if the record is quiet. Our next send would overwrite that record,
+  // which may be someone else's sale, so a person has to be told.
+  if is_newer(local, record) { return :edit_kept }
+
   // If the council had taken the edit up, it's now only changing its own value.
-  if incoming is none or council.has(local.value) { none } else { :edit_replaced }
+  if council.has(local.value) { none } else { :edit_replaced }
 }

@@ -4,28 +4,19 @@ part of listings
 proof fn returns_unless_conflict(
   entry: Entry,
   record: Record,
-  shown: Listing,
   conflicts: [Conflict],
   value: Value,
 ) {
-  require shown == entry.listing()
-  require every conflict: Conflict {
-    conflicts.has(conflict)
-      == (conflict.record == record
-        and entry.edits.has(conflict.local)
-        and conflict.is_due(entry.council, entry.is_quiet(record)))
-  }
-
+  require entry.has_exact_conflicts(record, conflicts)
   claim if new_value(record.change, value.field()) == value {
     entry.is_returned(value, record)
       == (entry.taken_back.has(value)
-        and not shown.has(value)
+        and entry.will_show_change(record, value.field())
         and not conflicts.any(conflict => conflict.local.value.field() == value.field()))
   }
 
   if new_value(record.change, value.field()) == value
       and entry.edit_of(value.field()) is some(local) {
-    prove shown.has(value) == (local.value == value)
     prove if local.value != value and record.at <= local.at {
       conflicts.has(Conflict { record, local, outcome: :edit_kept })
     }
