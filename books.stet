@@ -205,11 +205,10 @@ internal fn Book.add_edit(edit self, listing_id: Str, local: Edit)
 
   edit entry = @entries.get(listing_id) else fail UnknownListing { listing_id }
   if entry.newer_change(local) is some(last_change) { fail LateEdit { listing_id, last_change } }
-  if entry.newer_edit(local) is some(newer_edit) {
-    if newer_edit.value != local.value { fail OutdatedEdit { listing_id, newer_edit } }
-  } else {
-    entry.add_edit(local)
-  }
+  if entry.newer_edit(local) is some(newer_edit) { fail OutdatedEdit { listing_id, newer_edit } }
+
+  // Saving the same value under an earlier date would let an older record overwrite it.
+  if not entry.has_later_repeat(local) { entry.add_edit(local) }
 }
 
 internal spec fn Book.accepts(self, listing_id: Str, local: Edit) -> Bool {

@@ -236,11 +236,11 @@ pub fn edit_listing(listing_id: Str, value: Value, at: Moment)
   // Just the late edits are refused as late, each with the change that it would have hidden.
   claim (fails LateEdit(_))
     == (last load() returned saved and saved.is_late(listing_id, Edit { value, at }))
-  claim if fails LateEdit(refusal) {
+  claim if fails LateEdit(late) {
     Store.save never called
-      and refusal.listing_id == listing_id
+      and late.listing_id == listing_id
       and last load() returned saved
-      and saved.last_change(listing_id, value.field()) == refusal.last_change
+      and saved.last_change(listing_id, value.field()) == late.last_change
   }
 
   // Of the others, just the outdated ones are refused as such, each with the edit that's in its
@@ -249,12 +249,12 @@ pub fn edit_listing(listing_id: Str, value: Value, at: Moment)
     == (last load() returned saved
       and not saved.is_late(listing_id, Edit { value, at })
       and saved.is_outdated(listing_id, Edit { value, at }))
-  claim if fails OutdatedEdit(refusal) {
+  claim if fails OutdatedEdit(outdated) {
     Store.save never called
-      and refusal.listing_id == listing_id
-      and refusal.newer_edit.value.field() == value.field()
+      and outdated.listing_id == listing_id
+      and outdated.newer_edit.value.field() == value.field()
       and last load() returned saved
-      and saved.edits(listing_id).has(refusal.newer_edit)
+      and saved.edits(listing_id).has(outdated.newer_edit)
   }
 
   var book = load()

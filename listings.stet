@@ -320,15 +320,21 @@ pub fn Entry.newer_change(self, local: Edit) -> LastChange? {
   if change.at > local.at and change.value != local.value { change } else { none }
 }
 
-// Returns the saved edit of the same field, if that's dated after this one.
+// Returns the saved edit of the same field, if that makes this one outdated. A tie doesn't.
 pub fn Entry.newer_edit(self, local: Edit) -> Edit? {
   saved = try @edit_of(local.value.field())
-  if saved.at > local.at { saved } else { none }
+  if saved.at > local.at and saved.value != local.value { saved } else { none }
+}
+
+// Whether an edit with the same value is already saved, with a later date.
+pub fn Entry.has_later_repeat(self, local: Edit) -> Bool {
+  @edits.any(saved => saved.at > local.at and saved.value == local.value)
 }
 
 // The new edit takes the place of any earlier one of the same field.
 pub fn Entry.add_edit(edit self, local: Edit) {
   proved require @newer_change(local) is none and @newer_edit(local) is none
+  proved require not @has_later_repeat(local)
   claim @council == old @council and @stamps == old @stamps
   claim every other: Edit {
     @edits.has(other)

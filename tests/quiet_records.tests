@@ -41,8 +41,8 @@ test "a quiet record moves the checkpoint, and is its field's last change" {
   expect report.checkpoint == 3 and report.notices.is_empty()
   expect pending() == [("mill", :status(:withdrawn))]
 
-  expect type_in("mill", :price(420_000), "09:15") fails LateEdit(refusal)
-    and refusal.last_change == LastChange { sequence: 3, at: at("09:30"), value: :price(400_000) }
+  expect type_in("mill", :price(420_000), "09:15") fails LateEdit(found)
+    and found.last_change == LastChange { sequence: 3, at: at("09:30"), value: :price(400_000) }
 }
 
 test "each record is judged by itself, however they're split into pages and syncs" {
