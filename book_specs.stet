@@ -123,16 +123,24 @@ internal spec fn Book.follows_refusals(self, earlier: Book, refusals: [Refusal])
 }
 
 // Whether this is `earlier` with all of `records` applied, and nothing else.
+//
+// `has_exact_state` says all that the rules do, and so implies the last three. Those stay because
+// each rules out a harm without using the rules, and would catch a rule that was wrong in both the
+// code and its spec.
 internal spec fn Book.follows_records(self, earlier: Book, records: [Record]) -> Bool {
   runs_on(records, earlier.checkpoint)
     and @checkpoint == earlier.checkpoint + records.size
-    and @has_exact_listings(earlier, records)
+    and @has_exact_state(earlier, records)
+    and @skips_no_change(earlier, records)
+    and @respects_edits(earlier, records)
+    and @loses_no_edit_silently(earlier, records)
+}
+
+spec fn Book.has_exact_state(self, earlier: Book, records: [Record]) -> Bool {
+  @has_exact_listings(earlier, records)
     and @has_exact_last_changes(earlier, records)
     and @has_exact_taken_back(earlier, records)
     and @has_exact_notices(earlier, records)
-    and @shows_all(earlier, records)
-    and @respects_edits(earlier, records)
-    and @loses_no_edit_silently(earlier, records)
 }
 
 // Whether this book has the listings and the edits that `records` leave of those in `earlier`, and
@@ -252,9 +260,11 @@ spec fn Book.is_quiet(self, record: Record, ahead: [Record]) -> Bool {
     }
 }
 
+// The harm is a checkpoint that has passed a change which the book never took in.
+//
 // Whether each value that `records` set is in the council's version of its listing, unless a later
 // record set that field again, or the listing had never been listed and that was reported.
-spec fn Book.shows_all(self, earlier: Book, records: [Record]) -> Bool {
+spec fn Book.skips_no_change(self, earlier: Book, records: [Record]) -> Bool {
   every i in 0..records.size {
     every field: Field {
       if new_value(records[i].change, field) is some(value) {
@@ -276,6 +286,9 @@ spec fn is_listed(listing_id: Str, earlier: Book, records: [Record]) -> Bool {
   }
 }
 
+// The harm is an edit that an older record overwrites, or that hides a record with nobody told. It
+// has no exception for a quiet record.
+//
 // Whether each edit in `earlier` is either still here, with a conflict for each of `records` that's
 // no newer and disagrees with it, or has given way to a newer record that disagrees with it.
 spec fn Book.respects_edits(self, earlier: Book, records: [Record]) -> Bool {
@@ -307,6 +320,8 @@ spec fn Book.reports(self, record: Record, local: Edit) -> Bool {
   }
 }
 
+// The harm is an edit that vanishes with nobody told, whatever its date.
+//
 // Whether each edit in `earlier` is still here, or is reported as replaced by one of `records`, or
 // was the council's own value at some point in the batch.
 spec fn Book.loses_no_edit_silently(self, earlier: Book, records: [Record]) -> Bool {

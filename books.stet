@@ -220,7 +220,7 @@ internal fn Book.add_refusals(edit self, refusals: [Refusal]) -> Bool {
 
 // Applies the records that follow the checkpoint, up to the first gap, and returns them.
 internal fn Book.apply(edit self, received: [Record]) -> List<Record> {
-  claim runs_on(result, old @checkpoint) and @checkpoint == old @checkpoint + result.size
+  claim @follows_records(old self, result)
   claim every record in result { is_undisputed(record, received) }
 
   // It only stops at a gap, and never passes one.
@@ -238,15 +238,6 @@ internal fn Book.apply(edit self, received: [Record]) -> List<Record> {
     identical(self, old self)
   }
 
-  claim every notice in old @notices { @notices.has(notice) }
-  claim @shows_all(old self, result)
-  claim @respects_edits(old self, result)
-  claim @has_exact_listings(old self, result)
-  claim @has_exact_last_changes(old self, result)
-  claim @has_exact_taken_back(old self, result)
-  claim @has_exact_notices(old self, result)
-  claim @loses_no_edit_silently(old self, result)
-
   spec start = self
   run = unbroken_run(received, @checkpoint)
   for at, record in run {
@@ -256,12 +247,9 @@ internal fn Book.apply(edit self, received: [Record]) -> List<Record> {
       if is_listed(listing_id, start, run[..at]) { @entries.has(listing_id) }
     }
 
-    invariant @shows_all(start, run[..at])
+    invariant @has_exact_state(start, run[..at])
+    invariant @skips_no_change(start, run[..at])
     invariant @respects_edits(start, run[..at])
-    invariant @has_exact_listings(start, run[..at])
-    invariant @has_exact_last_changes(start, run[..at])
-    invariant @has_exact_taken_back(start, run[..at])
-    invariant @has_exact_notices(start, run[..at])
 
     @apply_next(record)
   }
@@ -272,40 +260,22 @@ internal fn Book.apply(edit self, received: [Record]) -> List<Record> {
 
 fn Book.apply_next(edit self, record: Record) {
   proved require record.sequence == @checkpoint + 1
+  claim @has_exact_state(old self, [record])
   claim @respects_edits(old self, [record])
-  claim @has_exact_listings(old self, [record])
-  claim @has_exact_last_changes(old self, [record])
-  claim @has_exact_taken_back(old self, [record])
-  claim @has_exact_notices(old self, [record])
-  claim every notice in old @notices { @notices.has(notice) }
-  claim every listing_id, entry in @entries {
-    every local in entry.edits { (old self).has_edit(listing_id, local) }
-  }
 
   if edit @entries.get(record.listing_id) is some(entry) {
-    prove entry.is_quiet(record) == (old self).is_quiet(record, [record][..0])
+    // No records are ahead of this one, so the book's terms mean the same as its entry's.
+    prove entry.is_quiet(record) == (old self).is_quiet(record, [])
     prove every value: Value {
-      entry.is_returned(value, record) == (old self).is_returned(value, record, [record][..0])
+      entry.is_returned(value, record) == (old self).is_returned(value, record, [])
     }
 
-    Findings { conflicts, returned_values } = entry.apply(record)
-    @notices.append(conflicts.map(conflict => Notice.conflict(conflict)))
-    @notices.append(returned_values.map(value => Notice.returned_value(ReturnedValue {
-      record,
-      value,
-    })))
-
-    spec added = @notices[(old @notices).size..]
-    prove every conflict in conflicts { added.has(:conflict(conflict)) }
-    prove every value in returned_values {
-      added.has(:returned_value(ReturnedValue { record, value }))
-    }
-
-    prove every notice: Notice {
-      if (old self).raises(notice, record, [record][..0]) { added.has(notice) }
-    } by {
+    notices = notices_of(record, entry.apply(record))
+    prove every notice: Notice { notices.has(notice) == (old self).raises(notice, record, []) } by {
       cases notice
     }
+
+    @notices.append(notices)
   } else if Entry.listed_by(record) is some(entry) {
     @entries[record.listing_id] = entry
   } else {
@@ -313,4 +283,20 @@ fn Book.apply_next(edit self, record: Record) {
   }
 
   @checkpoint = record.sequence
+}
+
+// A record's conflicts come before its returned values.
+fn notices_of(record: Record, findings: Findings) -> List<Notice> {
+  claim every notice: Notice {
+    result.has(notice) == match notice {
+      :conflict(conflict) => findings.conflicts.has(conflict)
+      :returned_value(returned) =>
+        returned.record == record and findings.returned_values.has(returned.value)
+      :unknown_listing(_) | :refusal(_) => false
+    }
+  }
+
+  conflicts = findings.conflicts.map(conflict => Notice.conflict(conflict))
+  conflicts
+    + findings.returned_values.map(value => Notice.returned_value(ReturnedValue { record, value }))
 }
