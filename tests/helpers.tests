@@ -1,7 +1,9 @@
 // What the tests share. Every test takes place on 2027-01-04, in UTC. Unless it says otherwise, the
 // council lists its houses at 09:00, we edit them at 10:00, and it dates what we send 10:05.
 
-import councilfeed { Change, Council, Offer, Price, Record, SendOutcome, Sequence, Value }
+import councilfeed {
+  Change, Checkpoint, Council, Offer, Page, Price, Record, SendOutcome, Sequence, Value,
+}
 import time
 
 with councilfeed
@@ -57,6 +59,13 @@ pub fn withdrawal(sequence: Sequence, listing_id: Str = "mill") -> Record {
 
 pub fn publish_withdrawals(count: Size) {
   for _ in 0..count { Council.publish("mill", :withdrawn, at("09:00")) }
+}
+
+// The council gives these as its next pages, whatever it has published.
+pub fn serve_pages(latest: Checkpoint, pages: [List<Record>]) {
+  for records in pages {
+    Council.records_after.answer_next(:page(Page { latest, records }))
+  }
 }
 
 pub fn numbers(records: [Record]) -> List<Int> { records.map(record => Int(record.sequence)) }
