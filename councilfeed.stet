@@ -287,9 +287,9 @@ pub fn load() -> Book fails StoreError uses Store {
     :found(_) => fail :not_loaded("the saved revision is too large")
     :empty => Book.new()
     :failed(reason) => fail :not_loaded(reason)
-    :timed_out | :cut_short(_) => fail :not_loaded("the call timed out")
-    :canceled => fail :not_loaded("the call was canceled")
-    :malformed => fail :not_loaded("the call broke")
+    :timed_out | :cut_short(_) => fail :not_loaded(timed_out_reason)
+    :canceled => fail :not_loaded(canceled_reason)
+    :malformed => fail :not_loaded(malformed_reason)
   }
 }
 
@@ -317,8 +317,8 @@ fn save(take book: Book) fails StoreError uses Store {
     :saved => {}
     :busy => fail :busy
     :failed(reason) => fail :not_confirmed(reason)
-    :timed_out | :cut_short(_) => fail :not_confirmed("the call timed out")
-    :canceled => fail :not_confirmed("the call was canceled")
-    :malformed => fail :not_confirmed("the call broke")
+    :timed_out | :cut_short(_) => fail :not_confirmed(timed_out_reason)
+    :canceled => fail :not_confirmed(canceled_reason)
+    :malformed => fail :not_confirmed(malformed_reason)
   }
 }

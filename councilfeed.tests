@@ -88,8 +88,15 @@ test "a pull is refused if another sync moved the checkpoint during its download
 
 test "a save that fails leaves the checkpoint where it was" {
   list(["mill"])
-  Store.save.answer_next(each(:failed("the disk is full"), :timed_out, :canceled, :malformed))
-  expect sync() fails :not_confirmed(_)
+  (answer, reason): (Store.save, Str) = each(
+    (:failed("the disk is full"), "the disk is full"),
+    (:timed_out, "the call timed out"),
+    (:canceled, "the call was canceled"),
+    (:malformed, "the call broke"),
+  )
+
+  Store.save.answer_next(answer)
+  expect sync() fails :not_confirmed(given) and given == reason
   expect load() == Book.new()
   expect sync().checkpoint == 1
 }
@@ -116,8 +123,15 @@ ForgetfulStore is Store {
 
 test "a store that can't be read isn't taken for an empty one" {
   list(["mill"])
-  Store.load.answer_next(each(:failed("damaged"), :timed_out, :canceled, :malformed))
-  expect sync() fails :not_loaded(_)
+  (answer, reason): (Store.load, Str) = each(
+    (:failed("damaged"), "damaged"),
+    (:timed_out, "the call timed out"),
+    (:canceled, "the call was canceled"),
+    (:malformed, "the call broke"),
+  )
+
+  Store.load.answer_next(answer)
+  expect sync() fails :not_loaded(given) and given == reason
   expect Store.save never called
 }
 

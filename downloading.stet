@@ -70,9 +70,9 @@ fn read_pages(checkpoint: Checkpoint, edit received: Set<Record>) -> (List<Recor
     page = match Council.records_after(reached) {
       :page(page) => page
       :failed(reason) => return (run, :outage(reason))
-      :timed_out | :cut_short(_) => return (run, :outage("the call timed out"))
-      :canceled => return (run, :outage("the call was canceled"))
-      :malformed => return (run, :outage("the call broke"))
+      :timed_out | :cut_short(_) => return (run, :outage(timed_out_reason))
+      :canceled => return (run, :outage(canceled_reason))
+      :malformed => return (run, :outage(malformed_reason))
     }
 
     received.extend(page.records)

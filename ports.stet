@@ -37,3 +37,9 @@ pub port Store {
   // store's is 0. Otherwise it changes nothing, and answers `busy`.
   save(book: Book) keeps within 60s -> saved | busy | failed(Text)
 }
+
+// A call of any of these ports can end with no answer from its provider. These are the reasons that
+// are then given. An answer that was cut short counts as timed out.
+const timed_out_reason = "the call timed out"
+const canceled_reason = "the call was canceled"
+const malformed_reason = "the call broke"

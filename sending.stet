@@ -210,9 +210,9 @@ fn submit(request: ChangeRequest) -> SendOutcome uses Inbox {
     :answered(:stale) => :stale
     :answered(:refused(reason)) => :refused(reason)
     :failed(reason) => :unconfirmed(reason)
-    :timed_out | :cut_short(_) => :unconfirmed("the call timed out")
-    :canceled => :unconfirmed("the call was canceled")
-    :malformed => :unconfirmed("the call broke")
+    :timed_out | :cut_short(_) => :unconfirmed(timed_out_reason)
+    :canceled => :unconfirmed(canceled_reason)
+    :malformed => :unconfirmed(malformed_reason)
   }
 }
 

@@ -121,11 +121,16 @@ test "an accepted edit stays pending while its record is beyond a gap" {
 test "a call that fails, times out, is canceled or breaks is unconfirmed, and isn't made again" {
   list_and_sync(["mill", "quay"])
   reprice_both()
-  Inbox.submit.answer_next(
-    each(:failed("down"), :timed_out, :cut_short(:answered(:stale)), :canceled, :malformed)
+  (answer, reason): (Inbox.submit, Str) = each(
+    (:failed("down"), "down"),
+    (:timed_out, "the call timed out"),
+    (:cut_short(:answered(:stale)), "the call timed out"),
+    (:canceled, "the call was canceled"),
+    (:malformed, "the call broke"),
   )
 
-  expect send_outcomes() is [("mill", :unconfirmed(_)), ("quay", :not_tried)]
+  Inbox.submit.answer_next(answer)
+  expect send_outcomes() == [("mill", :unconfirmed(reason)), ("quay", :not_tried)]
   expect requests().size == 1
 }
 
