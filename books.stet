@@ -271,9 +271,7 @@ fn Book.apply_next(edit self, record: Record) {
     }
 
     notices = notices_of(record, entry.apply(record))
-    prove every notice: Notice { notices.has(notice) == (old self).raises(notice, record, []) } by {
-      cases notice
-    }
+    prove every notice: Notice { notices.has(notice) == (old self).raises(notice, record, []) }
 
     @notices.append(notices)
   } else if Entry.listed_by(record) is some(entry) {

@@ -17,6 +17,7 @@ proof fn returns_unless_conflict(
 
   if new_value(record.change, value.field()) == value
       and entry.edit_of(value.field()) is some(local) {
+    // These are the two ways in which the field's own edit conflicts with the record.
     prove if local.value != value and record.at <= local.at {
       conflicts.has(Conflict { record, local, outcome: :edit_kept })
     }
