@@ -2,6 +2,7 @@
 """Builds README.md's examples as they're written, and runs them against a council on loopback."""
 import http.server
 import json
+import os
 import pathlib
 import re
 import subprocess
@@ -64,7 +65,7 @@ work = pathlib.Path(scratch.name).resolve()
 
 def build(name, source):
     source = source.replace("import council/", "import ")
-    source = source.replace("https://feed.council.example", f"http://127.0.0.1:{server.server_port}")
+    source = source.replace("127.0.0.1:8047", f"127.0.0.1:{server.server_port}")
     (work / f"{name}.stet").write_text(source)
     subprocess.run(["stet", "build", work / f"{name}.stet", "--dev", "-o", work / name], check=True)
     return work / name
@@ -77,7 +78,8 @@ def with_sending(example):
     return example.replace("Council, Store", "Council, Inbox, Store").removesuffix("}\n") + indented + "}\n"
 
 
-examples = re.findall(r"(?s)```stet\n(.*?)```", pathlib.Path("README.md").read_text())
+readme = pathlib.Path("README.md").read_text()
+examples = re.findall(r"(?s)```stet\n(.*?)```", readme)
 programs = {block: build(f"example_{n}", block) for n, block in enumerate(examples) if "fn main" in block}
 sync = programs[examples[0]]
 [dismiss] = [program for block, program in programs.items() if "dismiss(" in block]
@@ -106,6 +108,22 @@ def saved_notices(agency):
 
 def expect(found, expected):
     assert found == expected, f"expected {expected}, but got {found}"
+
+
+def test_the_demo_prints_what_its_comments_show():
+    [commands] = re.findall(r"(?s)```sh\n(.*?)```", readme)
+    port = os.environ.get("PORT", "8047")
+    folder = os.path.relpath(work)
+
+    # It gets a folder and a port of its own, and waits for the council however slowly that starts.
+    script = (commands.replace("tmp/", f"{folder}/")
+              .replace("-o ", "> /dev/null -o ")
+              .replace("council.py", f"council.py --port {port} > {folder}/ready")
+              .replace("sleep 1", f"read -r _ < {folder}/ready"))
+    os.mkfifo(work / "ready")
+    env = {**os.environ, "COUNCIL_URL": f"http://127.0.0.1:{port}", "DATA": str(work / "agency")}
+    done = subprocess.run(["sh", "-c", script], env=env, stdout=subprocess.PIPE, text=True, check=True)
+    expect(done.stdout.splitlines(), re.findall(r"(?m)^# (.*)", commands))
 
 
 def test_a_sold_house_is_held():
@@ -169,6 +187,7 @@ def test_nothing_is_dismissed_if_it_cannot_be_written():
 
 
 with scratch:
+    test_the_demo_prints_what_its_comments_show()
     test_no_example_clears_a_notice_by_itself()
     test_a_sold_house_is_held()
     test_a_person_chooses_what_is_dismissed()
