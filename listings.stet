@@ -413,6 +413,7 @@ pub data Findings { conflicts: List<Conflict>, returned_values: List<Value> }
 // Judges a record against the listing as it is, and then applies it. The steps claim just what the
 // rules say, and the claims here are about what must never happen.
 pub fn Entry.apply(edit self, record: Record) -> Findings {
+  // A record never passes for quiet if it changes what the listing shows, or the other way round.
   claim (old self).is_quiet(record) == (@listing() == old @listing())
 
   // An edit that isn't older than the record stays. It's reported unless they say the same thing,
