@@ -140,6 +140,10 @@ pub fn pull() -> Batch fails StoreError uses Council, Store {
   if book.checkpoint != checkpoint { fail :busy }
 
   applied = book.apply(run)
+
+  // Only a save moves the revision. Without this step, the proof that a commit can do so is slow.
+  prove book.has_next_revision()
+
   report = Report { applied, checkpoint: book.checkpoint, notices: book.notices, stop }
   Batch { book, report }
 }
